@@ -1,0 +1,98 @@
+// Exact fractions of any size. A product of many small chances outgrows any fixed width, and
+// rounding would decide ties wrongly.
+
+import big { Integer }
+
+// A fraction isn't kept in lowest terms, since reducing a long one costs far more than the
+// arithmetic that made it. It's compared by its value, and printed in lowest terms.
+pub type Fraction { numerator: Integer, denominator: Integer }
+  claim @denominator.value() > 0
+
+Fraction is Equal {
+  fn equals(self, other: Fraction) -> Bool { @compare(other) == 0 }
+}
+
+// Prints as "7/2", or as "3" if it's whole.
+Fraction is Shown {
+  fn text(self) -> Text {
+    lowest = @reduced()
+    if lowest.denominator.to_int() == 1 { return "{lowest.numerator}" }
+    "{lowest.numerator}/{lowest.denominator}"
+  }
+}
+
+pub fn Fraction.new(numerator: Int, denominator: Int = 1) -> Fraction {
+  require denominator > 0
+  claim result.numerator().value() == numerator and result.denominator().value() == denominator
+
+  Fraction { numerator: Integer.from_int(numerator), denominator: Integer.from_int(denominator) }
+}
+
+pub fn Fraction.of(take numerator: Integer, take denominator: Integer) -> Fraction {
+  require denominator.sign() > 0
+  claim result.numerator() == old numerator and result.denominator() == old denominator
+
+  Fraction { numerator, denominator }
+}
+
+// These two may have a common factor, unless the fraction came from `reduced`.
+pub fn Fraction.numerator(self) -> read Integer { @numerator }
+pub fn Fraction.denominator(self) -> read Integer { @denominator }
+
+// Returns -1, 0 or 1, as this fraction is less than, equal to or greater than the other.
+pub fn Fraction.compare(self, other: Fraction) -> Int {
+  claim -1 <= result <= 1
+  claim (result < 0) == @is_below(other) and (result > 0) == other.is_below(self)
+
+  if @denominator == other.denominator { return @numerator.compare(other.numerator) }
+  @numerator.mul(other.denominator).compare(other.numerator.mul(@denominator))
+}
+
+pub spec fn Fraction.is_below(self, other: Fraction) -> Bool {
+  @numerator.value() * other.denominator.value() < other.numerator.value() * @denominator.value()
+}
+
+pub fn Fraction.is_at_most(self, whole: Int) -> Bool {
+  claim result == (@numerator().value() <= whole * @denominator().value())
+
+  @numerator.compare(@denominator.mul_int(whole)) <= 0
+}
+
+pub fn Fraction.add(self, other: Fraction) -> Fraction {
+  if @denominator == other.denominator {
+    return Fraction { numerator: @numerator.add(other.numerator), denominator: @denominator }
+  }
+
+  Fraction {
+    numerator: @numerator.mul(other.denominator).add(other.numerator.mul(@denominator)),
+    denominator: @denominator.mul(other.denominator),
+  }
+}
+
+// Returns the same value in lowest terms.
+pub fn Fraction.reduced(self) -> Fraction {
+  common = @numerator.magnitude.gcd(@denominator.magnitude).to_integer()
+  Fraction.of(divide_exactly(@numerator, common), divide_exactly(@denominator, common))
+}
+
+// Returns the nearest float, or none if that would be infinite.
+pub fn Fraction.to_float(self) -> F64? { @numerator.divide_to_float(@denominator) }
+
+// Returns the value with this many decimal places. A half is rounded away from zero.
+pub fn Fraction.to_fixed(self, places: Size) -> Text {
+  scaled = @numerator.mul(Integer.from_int(10).pow(places))
+  rounded = scaled.div_rounded(@denominator, :half_up) else panic("a denominator is positive")
+  digits = rounded.magnitude.decimal().pad_start(places + 1, '0')
+  sign = if rounded.negative { "-" } else { "" }
+  point = digits.size - places
+  if places == 0 { "{sign}{digits}" } else { "{sign}{digits[..point]}.{digits[point..]}" }
+}
+
+// Divides by a number that's known to be a factor.
+internal fn divide_exactly(multiple: Integer, factor: Integer) -> Integer {
+  claim result.value() * factor.value() == multiple.value()
+
+  division = multiple.div_rem_floor(factor) else panic("a factor isn't zero")
+  if not division.remainder.is_zero() { panic("a factor leaves no remainder") }
+  division.quotient
+}

@@ -1,0 +1,36 @@
+type Small = Int where -1000 <= it <= 1000
+type Positive = Int where 1 <= it <= 1000
+
+test "a fraction prints in lowest terms" {
+  expect "{Fraction(14, 4)}" == "7/2"
+  expect "{Fraction(-6, 9)}" == "-2/3"
+  expect "{Fraction(12, 4)}" == "3"
+  expect "{Fraction(0, 5)}" == "0"
+}
+
+test "fractions are compared by value" (a: Small, b: Positive, c: Small, d: Positive) {
+  expect Fraction(a, b).compare(Fraction(c, d)) == (a * d - c * b).sign()
+  expect (Fraction(a, b) == Fraction(c, d)) == (a * d == c * b)
+  expect Fraction(a * d, b * d) == Fraction(a, b)
+  expect Fraction(a, b).is_at_most(c) == (a <= c * b)
+}
+
+test "sums are exact" (a: Small, b: Positive, c: Small, d: Positive) {
+  expect Fraction(a, b).add(Fraction(c, d)) == Fraction(a * d + c * b, b * d)
+  expect Fraction(a, b).add(Fraction(c, b)) == Fraction(a + c, b)
+}
+
+test "a sum can outgrow an Int" {
+  largest = Fraction(Int.max_value())
+  expect "{largest.add(largest)}" == "18446744073709551614"
+}
+
+test "decimals are rounded to the nearest, and a half away from zero" {
+  expect Fraction(2, 3).to_fixed(2) == "0.67"
+  expect Fraction(-1, 8).to_fixed(2) == "-0.13"
+  expect Fraction(-1, 1000).to_fixed(2) == "0.00"
+  expect Fraction(2401, 2).to_fixed(0) == "1201"
+  expect Fraction(12).to_fixed(1) == "12.0"
+}
+
+expect Fraction(1, 3).to_float() == 1.0 / 3.0
