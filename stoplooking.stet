@@ -3,5 +3,9 @@
 pub module
 
 import ./fraction
+import ./option
 
 pub type Fraction = fraction.Fraction
+pub type Outcome = option.Outcome
+pub type Option = option.Option
+pub type OptionError = option.OptionError
