@@ -3,6 +3,8 @@
 import big { Integer }
 import ./fraction { Fraction }
 
+part proofs/threshold
+
 // One row of an option's table. Its chance is its weight divided by the table's total weight.
 pub data Outcome { value: Int, weight: Int }
 
@@ -27,10 +29,43 @@ pub type Option {
   // The least value in hand that makes inspecting this option pointless.
   pub readonly threshold: Fraction,
 }
+  claim @cost >= 0 and @outcomes.size > 0
+  claim every outcome in @outcomes { outcome.weight > 0 }
+  claim @total_weight.value() == @outcomes.sum(row => row.weight)
+  claim is_threshold(@threshold, @cost, @outcomes)
+
+// Whether the expected improvement on the value in hand is more than the cost. Both sides are
+// multiplied by the total weight.
+pub spec fn is_worth_inspecting(cost: Int, table: [Outcome], in_hand: Int) -> Bool {
+  improvement(table, in_hand, 1) > cost * table.sum(row => row.weight)
+}
+
+// The weighted sum of how far the values exceed a fraction, times its denominator.
+pub spec fn improvement(table: [Outcome], numerator: Int, denominator: Int) -> Int {
+  table.sum(row => row.weight * max(row.value * denominator - numerator, 0))
+}
+
+// At a threshold, the expected improvement equals the cost. A free option meets that anywhere above
+// its highest value too, so the second condition picks the least such point.
+pub spec fn is_threshold(threshold: Fraction, cost: Int, table: [Outcome]) -> Bool {
+  numerator = threshold.numerator().value()
+  denominator = threshold.denominator().value()
+
+  improvement(table, numerator, denominator) == cost * table.sum(row => row.weight) * denominator
+    and any row in table { row.weight > 0 and row.value * denominator >= numerator }
+}
 
 // Values and the cost are in one unit, such as cents, and a higher value is better. The rows may be
 // in any order, and may repeat a value.
 pub fn Option.new(cost: Int, table: [Outcome]) -> Option fails OptionError {
+  claim fails == (cost < 0 or table.any(row => row.weight < 0) or table.all(row => row.weight == 0))
+  claim if succeeds { result.cost == cost }
+  claim if succeeds {
+    is_permutation(result.outcomes, table.filter(row => row.weight > 0))
+  }
+
+  claim if succeeds { is_threshold(result.threshold, cost, table) }
+
   if cost < 0 { fail :negative_cost }
   if table.find_where(row => row.weight < 0) is some(at) { fail :negative_weight(at) }
 
@@ -39,28 +74,70 @@ pub fn Option.new(cost: Int, table: [Outcome]) -> Option fails OptionError {
   outcomes.sort_with((a, b) => a.value > b.value)
 
   total_weight = weight_of(outcomes)
-  threshold = find_threshold(outcomes, total_weight.mul_int(cost))
+  threshold = find_threshold(outcomes, cost)
+  proof same_distribution(
+    table,
+    outcomes,
+    threshold.numerator().value(),
+    threshold.denominator().value(),
+  )
   Option { cost, outcomes, total_weight, threshold }
 }
 
+// Whether inspecting this option isn't worth its cost to someone who has this value in hand.
+pub fn Option.is_pointless(self, in_hand: Int) -> Bool {
+  claim result == not is_worth_inspecting(@cost, @outcomes, in_hand)
+
+  proof threshold_decides(@threshold, @cost, @outcomes, in_hand)
+  @threshold.is_at_most(in_hand)
+}
+
 fn weight_of(outcomes: [Outcome]) -> Integer {
+  claim result.value() == outcomes.sum(row => row.weight)
+
   var total = Integer.from_int(0)
-  for outcome in outcomes { total = total.add_int(outcome.weight) }
+  for at, outcome in outcomes {
+    invariant total.value() == outcomes[..at].sum(row => row.weight)
+
+    total = total.add_int(outcome.weight)
+  }
+
   total
 }
 
 // At the threshold, the outcomes above it beat it by just enough to cover the cost. So it's their
 // weighted mean, less the cost spread over their weight. Outcomes join that mean from the highest
 // down, for as long as they reach it.
-fn find_threshold(outcomes: [Outcome], weighted_cost: Integer) -> Fraction {
-  var weight = Integer.from_int(0), payoff = weighted_cost.neg()
-  for outcome in outcomes {
-    if weight.mul_int(outcome.value).compare(payoff) < 0 { break }
-    weight = weight.add_int(outcome.weight)
-    payoff = payoff.add(outcome.weighted_value())
+fn find_threshold(outcomes: [Outcome], cost: Int) -> Fraction {
+  proved require cost >= 0 and outcomes.size > 0 and is_descending(outcomes)
+  proved require every outcome in outcomes { outcome.weight > 0 }
+  claim is_threshold(result, cost, outcomes)
+
+  spec weighted_cost = outcomes.sum(row => row.weight) * cost
+  var weight = Integer.from_int(0), payoff = weight_of(outcomes).mul_int(-cost), count = 0
+  while count < outcomes.size and weight.mul_int(outcomes[count].value).compare(payoff) >= 0 {
+    invariant 0 <= count <= outcomes.size
+    invariant weight.value() == outcomes[..count].sum(row => row.weight)
+    invariant payoff.value() == outcomes[..count].sum(row => row.weight * row.value) - weighted_cost
+    invariant if count == 0 {
+      weight.value() == 0 and payoff.value() <= 0
+    } else {
+      weight.value() > 0 and outcomes[count - 1].value * weight.value() >= payoff.value()
+    }
+
+    weight = weight.add_int(outcomes[count].weight)
+    payoff = payoff.add(outcomes[count].weighted_value())
+    count += 1
   }
 
+  proof improvement_of_prefix(outcomes, count, payoff.value(), weight.value())
   Fraction.of(payoff, weight)
+}
+
+spec fn is_descending(outcomes: [Outcome]) -> Bool {
+  every i in 0..outcomes.size {
+    every j in 0..i { outcomes[j].value >= outcomes[i].value }
+  }
 }
 
 fn Outcome.weighted_value(self) -> Integer { Integer.from_int(@value).mul_int(@weight) }

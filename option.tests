@@ -41,6 +41,6 @@ test "inspecting is pointless from the threshold up" (cost: u8, rows: List<(i8, 
   option = Option(cost, table)
   for in_hand in -400..130 {
     improvement = table.sum(row => row.weight * max(row.value - in_hand, 0))
-    expect option.threshold.is_at_most(in_hand) == (improvement <= cost * total)
+    expect option.is_pointless(in_hand) == (improvement <= cost * total)
   }
 }

@@ -1,0 +1,75 @@
+// Why the threshold that's computed is the right one.
+
+part of option
+
+// If just the first rows reach a fraction, the improvement on it is linear in their sums.
+proof fn improvement_of_prefix(table: [Outcome], count: Int, numerator: Int, denominator: Int) {
+  require 0 < count <= table.size and denominator > 0 and is_descending(table)
+  require table[count - 1].value * denominator >= numerator
+  require count == table.size or table[count].value * denominator < numerator
+  claim improvement(table, numerator, denominator)
+    == table[..count].sum(row => row.weight * row.value) * denominator
+      - table[..count].sum(row => row.weight) * numerator
+
+  all_reach(table[..count], numerator, denominator)
+  none_reach(table[count..], numerator, denominator)
+  prove table == table[..count] + table[count..]
+}
+
+proof fn all_reach(table: [Outcome], numerator: Int, denominator: Int) {
+  require every row in table { row.value * denominator >= numerator }
+  claim improvement(table, numerator, denominator)
+    == table.sum(row => row.weight * row.value) * denominator
+      - table.sum(row => row.weight) * numerator
+
+  if table.size > 0 { all_reach(table[..table.size - 1], numerator, denominator) }
+}
+
+proof fn none_reach(table: [Outcome], numerator: Int, denominator: Int) {
+  require every row in table { row.value * denominator < numerator }
+  claim improvement(table, numerator, denominator) == 0
+}
+
+// Dropping the rows that can't happen, and sorting the rest, changes neither sum.
+proof fn same_distribution(table: [Outcome], kept: [Outcome], numerator: Int, denominator: Int) {
+  require every row in table { row.weight >= 0 }
+  require is_permutation(kept, table.filter(row => row.weight > 0))
+  claim kept.sum(row => row.weight) == table.sum(row => row.weight)
+  claim improvement(kept, numerator, denominator) == improvement(table, numerator, denominator)
+}
+
+// The more that's in hand, the less improvement there is to expect. It's strictly less while some
+// outcome is still out of reach.
+proof fn improvement_falls(table: [Outcome], low: Int, high: Int, denominator: Int) {
+  require low <= high and every row in table { row.weight > 0 }
+  claim improvement(table, high, denominator) <= improvement(table, low, denominator)
+  claim if low < high and any row in table { row.value * denominator >= high } {
+    improvement(table, high, denominator) < improvement(table, low, denominator)
+  }
+
+  if table.size > 0 {
+    improvement_falls(table[..table.size - 1], low, high, denominator)
+  }
+}
+
+proof fn improvement_scales(table: [Outcome], in_hand: Int, denominator: Int) {
+  require denominator > 0
+  claim improvement(table, in_hand * denominator, denominator)
+    == improvement(table, in_hand, 1) * denominator
+
+  if table.size > 0 {
+    improvement_scales(table[..table.size - 1], in_hand, denominator)
+  }
+}
+
+proof fn threshold_decides(threshold: Fraction, cost: Int, table: [Outcome], in_hand: Int) {
+  require is_threshold(threshold, cost, table) and every row in table { row.weight > 0 }
+  claim is_worth_inspecting(cost, table, in_hand)
+    == (in_hand * threshold.denominator().value() < threshold.numerator().value())
+
+  numerator = threshold.numerator().value()
+  denominator = threshold.denominator().value()
+  scaled = in_hand * denominator
+  improvement_scales(table, in_hand, denominator)
+  improvement_falls(table, min(scaled, numerator), max(scaled, numerator), denominator)
+}
