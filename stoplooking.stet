@@ -3,9 +3,15 @@
 pub module
 
 import ./fraction
+import ./lasting
 import ./option
+import ./search
 
 pub type Fraction = fraction.Fraction
 pub type Outcome = option.Outcome
 pub type Option = option.Option
 pub type OptionError = option.OptionError
+pub type LastingSearch = lasting.LastingSearch
+pub type Action = search.Action
+pub type NothingToChoose = search.NothingToChoose
+pub type RecordError = search.RecordError

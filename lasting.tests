@@ -1,0 +1,73 @@
+import ./helpers { option_of }
+
+// Weitzman's own example, without its discounting. The thresholds are 70 and 140.
+fn two_projects(fallback: Int?) -> LastingSearch {
+  safe = option_of(15, [(100, 1), (55, 1)])
+  risky = option_of(20, [(240, 1), (0, 4)])
+  LastingSearch([safe, risky], fallback)
+}
+
+test "the highest threshold comes first, though its mean is lower and it costs more" {
+  var search = two_projects(0)
+  expect search.next_action() == :inspect(1)
+  search.record(1, 0)
+  expect search.next_action() == :inspect(0)
+  search.record(0, 55)
+  expect search.next_action() == :choose(0)
+}
+
+test "it stops exactly when the value in hand reaches the remaining threshold" {
+  value = each(69, 70, 71)
+  var search = two_projects(0)
+  search.record(1, value)
+  expect search.next_action() == if value >= 70 { :choose(1) } else { :inspect(0) }
+}
+
+test "an earlier offer can still be chosen, and wins a tie with a later one" {
+  var search = two_projects(0)
+  search.record(1, 60)
+  search.record(0, each(55, 60))
+  expect search.next_action() == :choose(1) and search.in_hand() == 60
+}
+
+test "a fallback counts as a value in hand" {
+  expect two_projects(139).next_action() == :inspect(1)
+  expect two_projects(140).next_action() == :walk_away
+}
+
+test "an offer wins a tie with the fallback" {
+  value = each(99, 100)
+  var search = two_projects(100)
+  search.record(1, value)
+  expect search.next_action() == if value == 100 { :choose(1) } else { :walk_away }
+}
+
+test "with no fallback, even a loss is chosen" {
+  var search = LastingSearch([option_of(50, [(-10, 1)])], none)
+  expect search.next_action() == :inspect(0) and search.in_hand() is none
+  search.record(0, -10)
+  expect search.next_action() == :choose(0)
+}
+
+test "equal thresholds are inspected as they were listed" {
+  coin = option_of(1, [(0, 1), (10, 1)])
+  var search = LastingSearch([coin, coin, coin], 0)
+  search.record(1, 0)
+  expect search.next_action() == :inspect(0)
+  search.record(0, 0)
+  expect search.next_action() == :inspect(2)
+}
+
+test "a second inspection is refused, and changes nothing" {
+  var search = two_projects(0)
+  search.record(1, 0)
+  expect search.record(1, 240) fails :already_inspected(1)
+  expect search.record(2, 240) fails :no_such_option(2)
+  expect search.record(-1, 240) fails :no_such_option(-1)
+  expect search.in_hand() == 0 and search.next_action() == :inspect(0)
+}
+
+test "a search with no options needs a fallback" {
+  expect LastingSearch([], 5).next_action() == :walk_away
+  expect LastingSearch([], none) fails NothingToChoose {}
+}

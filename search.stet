@@ -1,0 +1,31 @@
+// What the two kinds of search have in common. An option is named by its position in the list that
+// the search was given, from 0.
+
+// To walk away is to take the fallback.
+pub type Action = inspect(Size) | choose(Size) | walk_away
+
+// An option that was inspected, and the value that it turned out to have.
+pub data Offer { option: Size, value: Int }
+
+// A search with no options and no fallback has no way to end.
+pub data NothingToChoose {}
+
+NothingToChoose is Shown {
+  fn text(self) -> Text { "a search needs at least one option, or a fallback" }
+}
+
+pub type RecordError = no_such_option(Int) | already_inspected(Int)
+
+RecordError is Shown {
+  fn text(self) -> Text {
+    match self {
+      :no_such_option(option) => "there's no option {option}"
+      :already_inspected(option) => "option {option} has already been inspected"
+    }
+  }
+}
+
+internal fn check_uninspected(found: [Int?], option: Int) fails RecordError {
+  earlier = found.get(option) else fail :no_such_option(option)
+  if earlier is not none { fail :already_inspected(option) }
+}
