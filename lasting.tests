@@ -1,4 +1,4 @@
-import ./helpers { option_of }
+import ./helpers { option_of, summary }
 
 // Weitzman's own example, without its discounting. The thresholds are 70 and 140.
 fn two_projects(fallback: Int?) -> LastingSearch {
@@ -70,4 +70,33 @@ test "a second inspection is refused, and changes nothing" {
 test "a search with no options needs a fallback" {
   expect LastingSearch([], 5).next_action() == :walk_away
   expect LastingSearch([], none) fails NothingToChoose {}
+}
+
+test "the forecast follows the search, and counts what has been spent" {
+  var search = two_projects(0)
+  expect summary(search.forecast()) == "gain 78, chances 4/5 1/5, walk away 0"
+  search.record(1, 0)
+  expect summary(search.forecast()) == "gain 85/2, chances 1 0, walk away 0"
+  search.record(0, 55)
+  expect summary(search.forecast()) == "gain 20, chances 1 0, walk away 0"
+}
+
+test "the forecast has the chance of walking away" {
+  expect summary(two_projects(60).forecast()) == "gain 80, chances 2/5 1/5, walk away 2/5"
+  expect summary(two_projects(140).forecast()) == "gain 140, chances 0 0, walk away 1"
+}
+
+test "the forecast gives a tie to the offer that's seen first" {
+  coin = option_of(1, [(0, 1), (10, 1)])
+  forecast = LastingSearch([coin, coin], none).forecast()
+  expect summary(forecast) == "gain 6, chances 3/4 1/4, walk away 0"
+}
+
+test "a forecast is exact past the range of an Int" {
+  most = Int.max_value()
+  huge = option_of(most, [(Int.min_value(), most), (Int.min_value(), most)])
+  var search = LastingSearch([huge, huge], none)
+  search.record(0, Int.min_value())
+  search.record(1, Int.min_value())
+  expect summary(search.forecast()) == "gain -27670116110564327422, chances 1 0, walk away 0"
 }

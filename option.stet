@@ -92,7 +92,12 @@ pub fn Option.is_pointless(self, in_hand: Int) -> Bool {
   @threshold.is_at_most(in_hand)
 }
 
-fn weight_of(outcomes: [Outcome]) -> Integer {
+// Returns the outcomes whose value is at least this much.
+internal fn Option.outcomes_reaching(self, bar: Fraction) -> [Outcome] {
+  @outcomes[..@outcomes.partition_point(outcome => bar.is_at_most(outcome.value))]
+}
+
+internal fn weight_of(outcomes: [Outcome]) -> Integer {
   claim result.value() == outcomes.sum(row => row.weight)
 
   var total = Integer.from_int(0)
@@ -140,4 +145,4 @@ spec fn is_descending(outcomes: [Outcome]) -> Bool {
   }
 }
 
-fn Outcome.weighted_value(self) -> Integer { Integer.from_int(@value).mul_int(@weight) }
+internal fn Outcome.weighted_value(self) -> Integer { Integer.from_int(@value).mul_int(@weight) }

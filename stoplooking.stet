@@ -2,6 +2,7 @@
 
 pub module
 
+import ./forecast
 import ./fraction
 import ./lasting
 import ./option
@@ -13,5 +14,6 @@ pub type Option = option.Option
 pub type OptionError = option.OptionError
 pub type LastingSearch = lasting.LastingSearch
 pub type Action = search.Action
+pub type Forecast = forecast.Forecast
 pub type NothingToChoose = search.NothingToChoose
 pub type RecordError = search.RecordError

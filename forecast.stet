@@ -1,0 +1,111 @@
+// How a search will end if its advice is followed from here on.
+
+import big { Integer }
+import ./fraction { Fraction, divide_exactly }
+import ./option { Option, Outcome, weight_of }
+import ./search { Offer }
+
+// An ending's chance is its share of the total. They have one denominator, so it's kept only once.
+pub type Forecast {
+  // The expected value of what's chosen, or of the fallback, less the cost of every inspection.
+  // That includes the inspections that have been recorded already.
+  pub readonly expected_gain: Fraction,
+  shares: List<Integer>,
+  walk_away_share: Integer,
+  total: Integer,
+}
+
+// Returns the chance that the search ends by choosing this option.
+pub fn Forecast.chance_of(self, option: Size) -> Fraction {
+  require option < @option_count()
+
+  Fraction.of(@shares[option], @total)
+}
+
+pub fn Forecast.chance_of_walking_away(self) -> Fraction { Fraction.of(@walk_away_share, @total) }
+
+pub fn Forecast.option_count(self) -> Size { @shares.size }
+
+// One way for an option to be chosen, which is that its value is among some of its outcomes. A
+// search describes its future as a list of these, and the first that comes true decides the ending.
+internal data Win {
+  option: Size,
+  // The weight of those outcomes.
+  weight: Integer,
+  // The weight of the option's outcomes that no earlier Win has ruled out, including these.
+  out_of: Integer,
+  // What it adds to the expected gain, times its weight.
+  payoff: Integer,
+}
+
+// Returns the Win in which an option is inspected and chosen on the spot, as it is for the given
+// outcomes. This is where the cost of inspecting it is charged, for all of its outcomes.
+internal fn Win.on_sight(at: Size, option: Option, accepted: [Outcome]) -> Win {
+  var payoff = option.total_weight.mul_int(-option.cost)
+  for outcome in accepted { payoff = payoff.add(outcome.weighted_value()) }
+  Win { option: at, weight: weight_of(accepted), out_of: option.total_weight, payoff }
+}
+
+// Adds up the wins. If none of them comes true, the search ends with the offer that's held, or else
+// with the fallback.
+internal fn tally(
+  options: [Option],
+  found: [Int?],
+  wins: [Win],
+  held: Offer?,
+  fallback: Int?,
+) -> Forecast {
+  possible = up_to_certainty(wins)
+  total = common_denominator(options.size, possible)
+  var shares = List.filled(options.size, Integer.from_int(0))
+  var gain = cost_so_far(options, found).mul(total).neg(), undecided = copy total
+  for win in possible {
+    // This is the product of the weights that the other options have left.
+    others = divide_exactly(undecided, win.out_of)
+    share = others.mul(win.weight)
+    shares[win.option] = shares[win.option].add(share)
+    undecided = undecided.sub(share)
+    gain = gain.add(others.mul(win.payoff))
+  }
+
+  if not undecided.is_zero() {
+    value = held?.value else fallback else panic("with nothing in hand, some win is certain")
+    gain = gain.add(undecided.mul_int(value))
+  }
+
+  if held is some(offer) {
+    shares[offer.option] = shares[offer.option].add(undecided)
+    undecided = Integer.from_int(0)
+  }
+
+  Forecast { expected_gain: Fraction.of(gain, total), shares, walk_away_share: undecided, total }
+}
+
+// Nothing after a certain win can happen, and leaving it out keeps the numbers short.
+fn up_to_certainty(wins: [Win]) -> [Win] {
+  if wins.find_where(win => win.weight == win.out_of) is some(last) {
+    wins[..last + 1]
+  } else {
+    wins
+  }
+}
+
+// Multiplies the total weights of the options that can win.
+fn common_denominator(option_count: Size, wins: [Win]) -> Integer {
+  var product = Integer.from_int(1), is_counted = List.filled(option_count, false)
+  for win in wins {
+    if not is_counted[win.option] { product = product.mul(win.out_of) }
+    is_counted[win.option] = true
+  }
+
+  product
+}
+
+fn cost_so_far(options: [Option], found: [Int?]) -> Integer {
+  var cost = Integer.from_int(0)
+  for at, option in options {
+    if found[at] is not none { cost = cost.add_int(option.cost) }
+  }
+
+  cost
+}
