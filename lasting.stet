@@ -94,7 +94,7 @@ fn Contender.beats(self, other: Contender) -> Bool {
 // Adds each capped value of an option that would beat what's in hand, from the highest down.
 fn LastingSearch.add_contenders(self, at: Size, edit contenders: List<Contender>) {
   option = @options[at]
-  capped = option.outcomes_reaching(option.threshold)
+  capped = option.top_outcomes(value => option.threshold.is_at_most(value))
   on_sight = Win.on_sight(at, option, capped)
   var out_of = on_sight.out_of.sub(on_sight.weight)
   contenders.push(Contender { capped_value: option.threshold, is_capped: true, win: on_sight })

@@ -92,9 +92,9 @@ pub fn Option.is_pointless(self, in_hand: Int) -> Bool {
   @threshold.is_at_most(in_hand)
 }
 
-// Returns the outcomes whose value is at least this much.
-internal fn Option.outcomes_reaching(self, bar: Fraction) -> [Outcome] {
-  @outcomes[..@outcomes.partition_point(outcome => bar.is_at_most(outcome.value))]
+// Returns the outcomes that pass a test. A value that's above one that passes has to pass too.
+internal fn Option.top_outcomes(self, is_high_enough: fn(Int) -> Bool) -> [Outcome] {
+  @outcomes[..@outcomes.partition_point(outcome => is_high_enough(outcome.value))]
 }
 
 internal fn weight_of(outcomes: [Outcome]) -> Integer {

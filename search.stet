@@ -14,18 +14,19 @@ NothingToChoose is Shown {
   fn text(self) -> Text { "a search needs at least one option, or a fallback" }
 }
 
-pub type RecordError = no_such_option(Int) | already_inspected(Int)
+pub type RecordError = no_such_option(Int) | already_inspected(Int) | expired(Int)
 
 RecordError is Shown {
   fn text(self) -> Text {
     match self {
       :no_such_option(option) => "there's no option {option}"
       :already_inspected(option) => "option {option} has already been inspected"
+      :expired(option) => "option {option} expired when a later one was inspected"
     }
   }
 }
 
 internal fn check_uninspected(found: [Int?], option: Int) fails RecordError {
-  earlier = found.get(option) else fail :no_such_option(option)
-  if earlier is not none { fail :already_inspected(option) }
+  earlier = found.get(option) else fail RecordError.no_such_option(option)
+  if earlier is not none { fail RecordError.already_inspected(option) }
 }

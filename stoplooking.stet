@@ -2,6 +2,7 @@
 
 pub module
 
+import ./expiring
 import ./forecast
 import ./fraction
 import ./lasting
@@ -13,6 +14,8 @@ pub type Outcome = option.Outcome
 pub type Option = option.Option
 pub type OptionError = option.OptionError
 pub type LastingSearch = lasting.LastingSearch
+pub type ExpiringSearch = expiring.ExpiringSearch
+pub type Step = expiring.Step
 pub type Action = search.Action
 pub type Forecast = forecast.Forecast
 pub type NothingToChoose = search.NothingToChoose

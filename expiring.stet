@@ -1,0 +1,110 @@
+// A search in which the options come in a fixed order, and an offer expires as soon as a later
+// option is inspected. An option can be passed over for free, and the fallback never expires.
+
+import ./forecast { Win }
+import ./fraction { Fraction }
+import ./option { Option }
+import ./search { Action, NothingToChoose, Offer, RecordError, check_uninspected }
+
+pub type ExpiringSearch {
+  pub readonly options: List<Option>,
+  // What walking away is worth. If it's none, some option has to be chosen.
+  pub readonly fallback: Int?,
+  // Each option's value, once it has been inspected.
+  pub readonly found: List<Int?>,
+  // What to do at each option. It doesn't depend on what was found before, which has expired.
+  pub readonly plan: List<Step>,
+  // The last offer that was recorded, which is the only one that's still open.
+  latest: Offer?,
+}
+
+pub data Step {
+  is_worth_inspecting: Bool,
+  // The least offer that's as good as going on. It's none if every offer is.
+  lowest_acceptable: Int?,
+}
+
+pub fn Step.accepts(self, value: Int) -> Bool { reaches(value, @lowest_acceptable) }
+
+fn reaches(value: Int, bar: Int?) -> Bool {
+  if bar is some(lowest) { value >= lowest } else { true }
+}
+
+// The options are listed in the order in which they come.
+pub fn ExpiringSearch.new(take options: List<Option>, fallback: Int?) -> ExpiringSearch
+    fails NothingToChoose {
+  if options.is_empty() and fallback is none { fail NothingToChoose {} }
+
+  plan = plan_backward(options, fallback)
+  found = List<Int?>.filled(options.size, none)
+  ExpiringSearch { options, fallback, found, plan, latest: none }
+}
+
+// Starts at the last option, and keeps track of what it's worth to go on past the current one.
+fn plan_backward(options: [Option], fallback: Int?) -> List<Step> {
+  var plan = List<Step>(), going_on = fallback.map(value => Fraction(value))
+  for at, option in reverse options {
+    lowest_acceptable = if going_on is some(worth) { round_up(worth) } else { none }
+    win = Win.on_sight(at, option, option.top_outcomes(value => reaches(value, lowest_acceptable)))
+    inspecting = worth_if_better(win, going_on)
+    plan.push(Step { is_worth_inspecting: inspecting is not none, lowest_acceptable })
+    if inspecting is not none { going_on = inspecting }
+  }
+
+  plan.reverse()
+  plan
+}
+
+// Going on is never worth more than the highest Int. But costs can take it below the lowest, and
+// then this returns none, since every offer beats it.
+fn round_up(worth: Fraction) -> Int? {
+  whole = worth.numerator().div_rounded(worth.denominator(), :ceiling)
+    else panic("a denominator is positive")
+  if not whole.negative {
+    return whole.to_int() else panic("no plan beats its best outcome")
+  }
+
+  whole.to_int()
+}
+
+// Returns what it's worth to inspect an option and then go on if it doesn't win, or none if that's
+// no better than passing it over.
+fn worth_if_better(win: Win, going_on: Fraction?) -> Fraction? {
+  worth = going_on else return Fraction.of(win.payoff, win.out_of)
+  surplus = worth.denominator().mul(win.payoff).sub(worth.numerator().mul(win.weight))
+  if surplus.sign() <= 0 { return none }
+  Fraction.of(worth.numerator().mul(win.out_of).add(surplus), worth.denominator().mul(win.out_of))
+}
+
+// Whether it's too late to inspect or choose this option.
+pub fn ExpiringSearch.has_expired(self, option: Int) -> Bool {
+  @latest is some(offer) and option < offer.option
+}
+
+pub fn ExpiringSearch.next_action(self) -> Action {
+  if @accepted_offer() is some(offer) { return :choose(offer.option) }
+  for option in @first_to_come()..@options.size {
+    if @plan[option].is_worth_inspecting { return :inspect(option) }
+  }
+
+  :walk_away
+}
+
+fn ExpiringSearch.accepted_offer(self) -> Offer? {
+  offer = try @latest
+  if @plan[offer.option].accepts(offer.value) { offer } else { none }
+}
+
+fn ExpiringSearch.first_to_come(self) -> Size {
+  if @latest is some(offer) { offer.option + 1 } else { 0 }
+}
+
+// Records what an inspection found, which makes every earlier option expire. The option needn't be
+// the one that was advised, and the value needn't be in its table.
+pub fn ExpiringSearch.record(edit self, option: Int, value: Int) fails RecordError {
+  check_uninspected(@found, option)
+  if @has_expired(option) { fail RecordError.expired(option) }
+
+  @found[option] = value
+  @latest = Offer { option, value }
+}

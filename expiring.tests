@@ -1,0 +1,71 @@
+import ./helpers { option_of }
+
+fn die(cost: Int) -> Option {
+  option_of(cost, [(1, 1), (2, 1), (3, 1), (4, 1), (5, 1), (6, 1)])
+}
+
+fn three_rolls() -> ExpiringSearch { ExpiringSearch([die(0), die(0), die(0)], none) }
+
+test "with three rolls of a die, keep a 5 at first, then a 4, then anything" {
+  expect three_rolls().plan.map(step => step.lowest_acceptable) == [some(5), some(4), none]
+
+  var search = three_rolls()
+  expect search.next_action() == :inspect(0)
+  search.record(0, 4)
+  expect search.next_action() == :inspect(1)
+  search.record(1, 4)
+  expect search.next_action() == :choose(1)
+}
+
+test "an expired offer isn't chosen, though it was better" {
+  var search = three_rolls()
+  search.record(0, 6)
+  search.record(2, 1)
+  expect search.next_action() == :choose(2)
+  expect search.has_expired(0) and search.has_expired(1) and not search.has_expired(2)
+}
+
+test "an option that isn't worth its cost is passed over" {
+  // The last roll is worth 3.5, and the first could add only 0.75 to that.
+  expect ExpiringSearch([die(1), die(0)], none).next_action() == :inspect(1)
+}
+
+test "an option that would just break even is passed over" {
+  coin = option_of(1, [(0, 1), (10, 1)])
+  expect ExpiringSearch([coin], 7).next_action() == :inspect(0)
+  expect ExpiringSearch([coin], 8).next_action() == :walk_away
+}
+
+test "an offer that's exactly as good as going on is chosen" {
+  value = each(2, 3)
+  var search = ExpiringSearch([die(0)], 3)
+  search.record(0, value)
+  expect search.next_action() == if value == 3 { :choose(0) } else { :walk_away }
+}
+
+test "an option that's inspected or passed over can't be recorded" {
+  var search = three_rolls()
+  search.record(1, 2)
+  expect search.record(1, 6) fails :already_inspected(1)
+  expect search.record(0, 6) fails :expired(0)
+  expect search.record(3, 6) fails :no_such_option(3)
+  expect search.next_action() == :inspect(2)
+}
+
+test "any offer is taken if going on is worth less than every Int" {
+  ruinous = option_of(Int.max_value(), [(Int.min_value(), 1)])
+  var search = ExpiringSearch([die(0), ruinous], none)
+  search.record(0, Int.min_value())
+  expect search.next_action() == :choose(0)
+}
+
+test "going on can be worth the highest Int" {
+  var search = ExpiringSearch([die(0), option_of(0, [(Int.max_value(), 3)])], none)
+  search.record(0, Int.max_value() - 1)
+  expect search.next_action() == :inspect(1)
+}
+
+test "a search with no options needs a fallback" {
+  expect ExpiringSearch([], 5).next_action() == :walk_away
+  expect ExpiringSearch([], none) fails NothingToChoose {}
+}
