@@ -1,7 +1,7 @@
 // A search in which the options come in a fixed order, and an offer expires as soon as a later
 // option is inspected. An option can be passed over for free, and the fallback never expires.
 
-import ./forecast { Win }
+import ./forecast { Forecast, Win, tally }
 import ./fraction { Fraction }
 import ./option { Option }
 import ./search { Action, NothingToChoose, Offer, RecordError, check_uninspected }
@@ -45,14 +45,17 @@ fn plan_backward(options: [Option], fallback: Int?) -> List<Step> {
   var plan = List<Step>(), going_on = fallback.map(value => Fraction(value))
   for at, option in reverse options {
     lowest_acceptable = if going_on is some(worth) { round_up(worth) } else { none }
-    win = Win.on_sight(at, option, option.top_outcomes(value => reaches(value, lowest_acceptable)))
-    inspecting = worth_if_better(win, going_on)
+    inspecting = worth_if_better(win_from(at, option, lowest_acceptable), going_on)
     plan.push(Step { is_worth_inspecting: inspecting is not none, lowest_acceptable })
     if inspecting is not none { going_on = inspecting }
   }
 
   plan.reverse()
   plan
+}
+
+fn win_from(at: Size, option: Option, lowest_acceptable: Int?) -> Win {
+  Win.on_sight(at, option, option.top_outcomes(value => reaches(value, lowest_acceptable)))
 }
 
 // Going on is never worth more than the highest Int. But costs can take it below the lowest, and
@@ -107,4 +110,19 @@ pub fn ExpiringSearch.record(edit self, option: Int, value: Int) fails RecordErr
 
   @found[option] = value
   @latest = Offer { option, value }
+}
+
+// Returns how the search will end if its advice is followed from here on.
+pub fn ExpiringSearch.forecast(self) -> Forecast {
+  if @accepted_offer() is some(offer) { return tally(@options, @found, [], offer, @fallback) }
+
+  var wins = List<Win>()
+  for at in @first_to_come()..@options.size {
+    step = @plan[at]
+    if step.is_worth_inspecting {
+      wins.push(win_from(at, @options[at], step.lowest_acceptable))
+    }
+  }
+
+  tally(@options, @found, wins, none, @fallback)
 }

@@ -1,4 +1,4 @@
-import ./helpers { option_of }
+import ./helpers { option_of, summary }
 
 fn die(cost: Int) -> Option {
   option_of(cost, [(1, 1), (2, 1), (3, 1), (4, 1), (5, 1), (6, 1)])
@@ -68,4 +68,18 @@ test "going on can be worth the highest Int" {
 test "a search with no options needs a fallback" {
   expect ExpiringSearch([], 5).next_action() == :walk_away
   expect ExpiringSearch([], none) fails NothingToChoose {}
+}
+
+test "the forecast follows the search" {
+  var search = three_rolls()
+  expect summary(search.forecast()) == "gain 14/3, chances 1/3 1/3 1/3, walk away 0"
+  search.record(0, 4)
+  expect summary(search.forecast()) == "gain 17/4, chances 0 1/2 1/2, walk away 0"
+  search.record(1, 6)
+  expect summary(search.forecast()) == "gain 6, chances 0 1 0, walk away 0"
+}
+
+test "the forecast has the chance of walking away" {
+  forecast = ExpiringSearch([die(2), die(0)], 3).forecast()
+  expect summary(forecast) == "gain 4, chances 0 2/3, walk away 1/3"
 }
