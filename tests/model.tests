@@ -1,7 +1,9 @@
 // Compares the package with trying every plan and every combination of outcomes. The model knows
 // nothing of thresholds, and its arithmetic is in plain Ints.
 
-import stoplooking { Forecast, Fraction, LastingSearch, Option, Outcome }
+import arrays
+import random
+import stoplooking { Action, ExpiringSearch, Forecast, Fraction, LastingSearch, Option, Outcome }
 
 // The numbers are small so that ties are common.
 type Value = Int where -4 <= it <= 8
@@ -19,6 +21,8 @@ data Case {
 } where records.size <= 2
 
 fn Case.listed(self) -> [Sketch] { @sketches[..@last + 1] }
+
+fn Case.options(self) -> List<Option> { @listed().map(sketch => sketch.option()) }
 
 fn Sketch.total(self) -> Int { @rows.sum(row => row.1) }
 
@@ -47,6 +51,14 @@ fn best_lasting(left: [Sketch], in_hand: Int?) -> Int {
   best else panic("there's nothing to choose")
 }
 
+// The same, if only the next option can be inspected or passed over, and its offer can't be kept.
+fn best_expiring(left: [Sketch], fallback: Int?) -> Int? {
+  sketch = left.first() else return fallback
+  going_on = best_expiring(left[1..], fallback)
+  found = sketch.rows.sum(((value, weight)) => weight * better(going_on, value * scale(left[1..])))
+  better(going_on.map(worth => worth * sketch.total()), found - sketch.cost * scale(left))
+}
+
 // One value for each option, and the weight of that combination.
 data World { values: List<Int>, weight: Int }
 
@@ -64,32 +76,91 @@ fn worlds(sketches: [Sketch]) -> List<World> {
   all
 }
 
+type Search = lasting(LastingSearch) | expiring(ExpiringSearch)
+
+fn Search.next_action(self) -> Action {
+  match self {
+    :lasting(search) => search.next_action()
+    :expiring(search) => search.next_action()
+  }
+}
+
+fn Search.forecast(self) -> Forecast {
+  match self {
+    :lasting(search) => search.forecast()
+    :expiring(search) => search.forecast()
+  }
+}
+
+fn Search.record(edit self, option: Int, value: Int) {
+  match edit self {
+    :lasting(search) => search.record(option, value)
+    :expiring(search) => search.record(option, value)
+  }
+}
+
 data Ending { chosen: Size?, gain: Int }
 
+// What has been inspected, in order.
+data History { do_offers_expire: Bool, seen: Map<Int, Int> = Map() }
+
+fn History.has_expired(self, option: Int) -> Bool {
+  @do_offers_expire and @seen.any((other, _) => other > option)
+}
+
+fn History.can_inspect(self, option: Int) -> Bool {
+  not @seen.has(option) and not @has_expired(option)
+}
+
+fn History.spent(self, case: Case) -> Int { @seen.keys().sum(option => case.sketches[option].cost) }
+
+fn History.in_hand(self, case: Case) -> Int? {
+  var best: Int? = case.fallback
+  for option, value in @seen {
+    if not @has_expired(option) { best = better(best, value) }
+  }
+
+  best
+}
+
+// Makes the case's records, and checks that just the wrong ones are refused.
+fn begin(case: Case, edit search: Search) -> History {
+  var history = History { do_offers_expire: search is :expiring(_) }
+  for (option, value) in case.records {
+    if option <= case.last and history.can_inspect(option) {
+      search.record(option, value)
+      history.seen[option] = value
+    } else {
+      expect search.record(option, value) fails _
+    }
+  }
+
+  history
+}
+
 // Follows the advice to the end, and checks that each step is allowed.
-fn play(case: Case, world: World, take search: LastingSearch, take seen: Map<Int, Int>) -> Ending {
+fn play(case: Case, world: World, take search: Search, take history: History) -> Ending {
   while search.next_action() is :inspect(option) {
-    expect not seen.has(option)
-    seen[option] = world.values[option]
+    expect history.can_inspect(option)
+    history.seen[option] = world.values[option]
     search.record(option, world.values[option])
   }
 
-  spent = seen.keys().sum(option => case.sketches[option].cost)
-  chosen = if search.next_action() is :choose(option) { some(option) } else { none }
-  value = if chosen is some(option) {
-    seen[option]
-  } else {
-    case.fallback else panic("no fallback")
+  value = history.in_hand(case) else panic("it stopped with nothing in hand")
+  gain = value - history.spent(case)
+  if search.next_action() is :choose(option) {
+    expect not history.has_expired(option) and history.seen.get(option) == value
+    return Ending { chosen: option, gain }
   }
 
-  expect value >= (case.fallback else value) and seen.all((_, other) => other <= value)
-  Ending { chosen, gain: value - spent }
+  expect case.fallback is some(fallback) and fallback == value
+  Ending { chosen: none, gain }
 }
 
-fn expect_forecast_comes_true(case: Case, search: LastingSearch, seen: Map<Int, Int>) {
+fn expect_forecast_comes_true(case: Case, search: Search, history: History) {
   var gain = 0, walked_away = 0, chosen = List.filled(case.listed().size, 0)
   for world in worlds(case.listed()) {
-    ending = play(case, world, search, seen)
+    ending = play(case, world, search, history)
     gain += ending.gain * world.weight
     if ending.chosen is some(option) {
       chosen[option] += world.weight
@@ -105,24 +176,70 @@ fn expect_forecast_comes_true(case: Case, search: LastingSearch, seen: Map<Int, 
   for option, weight in chosen { expect forecast.chance_of(option) == Fraction(weight, total) }
 }
 
-test "lasting offers: the forecast comes true, and no plan gains more" (case: Case) {
-  var search = LastingSearch(case.listed().map(sketch => sketch.option()), case.fallback)
-  var seen = Map<Int, Int>(), in_hand: Int? = case.fallback, spent = 0
-  for (option, value) in case.records {
-    if option > case.last or seen.has(option) { continue }
-    search.record(option, value)
-    seen[option] = value
-    in_hand = better(in_hand, value)
-    spent += case.sketches[option].cost
-  }
+fn check_lasting(case: Case) {
+  var search = Search.lasting(LastingSearch(case.options(), case.fallback))
+  history = begin(case, edit search)
+  expect_forecast_comes_true(case, search, history)
 
-  expect_forecast_comes_true(case, search, seen)
-
-  var left = List<Sketch>()
-  for option, sketch in case.listed() {
-    if not seen.has(option) { left.push(sketch) }
-  }
-
-  best = best_lasting(left, in_hand) - spent * scale(left)
+  left = case.still_to_inspect(history)
+  best = best_lasting(left, history.in_hand(case)) - history.spent(case) * scale(left)
   expect search.forecast().expected_gain == Fraction(best, scale(left))
+}
+
+fn check_expiring(case: Case) {
+  var search = Search.expiring(ExpiringSearch(case.options(), case.fallback))
+  history = begin(case, edit search)
+  expect_forecast_comes_true(case, search, history)
+
+  left = case.still_to_inspect(history)
+  var best = best_expiring(left, case.fallback)
+  if history.in_hand(case) is some(value) { best = better(best, value * scale(left)) }
+  net = (best else panic("there's nothing to choose")) - history.spent(case) * scale(left)
+  expect search.forecast().expected_gain == Fraction(net, scale(left))
+}
+
+fn Case.still_to_inspect(self, history: History) -> List<Sketch> {
+  var left = List<Sketch>()
+  for option, sketch in @listed() {
+    if history.can_inspect(option) { left.push(sketch) }
+  }
+
+  left
+}
+
+test "lasting offers: the forecast comes true, and no plan gains more" (case: Case) {
+  check_lasting(case)
+}
+
+test "expiring offers: the forecast comes true, and no plan gains more" (case: Case) {
+  check_expiring(case)
+}
+
+fn random_value(edit rng: random.Rng) -> Value { rng.below(13) - 4 }
+
+fn random_sketch(edit rng: random.Rng) -> Sketch {
+  Sketch {
+    cost: rng.below(3),
+    rows: [
+      (random_value(edit rng), rng.below(4)),
+      (random_value(edit rng), 1 + rng.below(3)),
+      (random_value(edit rng), rng.below(4)),
+    ],
+  }
+}
+
+// Generated cases lean toward the ends of their ranges, so these are spread evenly.
+test "both kinds agree with the model on 10,000 random cases" {
+  var rng = random.new(1)
+  for _ in 0..10_000 {
+    case = Case {
+      sketches: arrays.map([0; 4], _ => random_sketch(edit rng)),
+      last: rng.below(4),
+      fallback: if rng.below(2) == 0 { none } else { random_value(edit rng) },
+      records: List.filled_by(rng.below(3), _ => (Position(rng.below(4)), random_value(edit rng))),
+    }
+
+    check_lasting(case)
+    check_expiring(case)
+  }
 }
