@@ -53,9 +53,13 @@ pub spec fn Fraction.is_below(self, other: Fraction) -> Bool {
 }
 
 pub fn Fraction.is_at_most(self, whole: Int) -> Bool {
-  claim result == (@numerator().value() <= whole * @denominator().value())
+  claim result == @is_reached_by(whole)
 
   @numerator.compare(@denominator.mul_int(whole)) <= 0
+}
+
+pub spec fn Fraction.is_reached_by(self, whole: Int) -> Bool {
+  @numerator.value() <= whole * @denominator.value()
 }
 
 pub fn Fraction.add(self, other: Fraction) -> Fraction {

@@ -4,8 +4,10 @@
 import big { Integer }
 import ./forecast { Forecast, Win, tally }
 import ./fraction { Fraction }
-import ./option { Option }
+import ./option { Option, is_worth_inspecting }
 import ./search { Action, NothingToChoose, Offer, RecordError, check_uninspected }
+
+part proofs/order
 
 pub type LastingSearch {
   pub readonly options: List<Option>,
@@ -20,9 +22,58 @@ pub type LastingSearch {
   // The position in `order` of the first option that hasn't been inspected.
   next: Size,
 }
+  claim @found.size == @options.size and (@options.size > 0 or @fallback is not none)
+  claim is_threshold_order(@order, @options)
+  claim @next <= @order.size and every at in 0..@next { @found[@order[at]] is not none }
+  claim @next == @order.size or @found[@order[@next]] is none
+  claim is_leader(@leader, @found, @fallback)
+
+// Whether the order has every option, and no threshold in it is below a later one.
+spec fn is_threshold_order(order: [Size], options: [Option]) -> Bool {
+  (every option in order { option < options.size })
+    and (every option in 0..options.size { order.has(option) })
+    and is_falling(order, options)
+}
+
+spec fn is_falling(order: [Size], options: [Option]) -> Bool {
+  every later in 0..order.size {
+    every earlier in 0..later {
+      order[earlier] < options.size
+        and order[later] < options.size
+        and not options[order[earlier]].threshold.is_below(options[order[later]].threshold)
+    }
+  }
+}
+
+spec fn is_leader(leader: Offer?, found: [Int?], fallback: Int?) -> Bool {
+  if leader is some(offer) {
+    offer.option < found.size
+      and found[offer.option] == offer.value
+      and is_at_most(fallback, offer.value)
+      and every value in found { is_at_most(value, offer.value) }
+  } else {
+    every value in found {
+      if value is some(seen) { not is_at_most(fallback, seen) }
+    }
+  }
+}
+
+// Having no value is worse than having any.
+spec fn is_at_most(value: Int?, limit: Int) -> Bool {
+  if value is some(known) { known <= limit } else { true }
+}
 
 pub fn LastingSearch.new(take options: List<Option>, fallback: Int?) -> LastingSearch
     fails NothingToChoose {
+  claim fails == ((old options).is_empty() and fallback is none)
+  claim if succeeds {
+    identical(result.options, old options) and result.fallback == fallback
+  }
+
+  claim if succeeds {
+    every value in result.found { value is none }
+  }
+
   if options.is_empty() and fallback is none { fail NothingToChoose {} }
 
   order = by_falling_threshold(options)
@@ -32,13 +83,35 @@ pub fn LastingSearch.new(take options: List<Option>, fallback: Int?) -> LastingS
 
 // The sort is stable, so options with equal thresholds are inspected as they were listed.
 fn by_falling_threshold(options: [Option]) -> List<Size> {
+  claim is_threshold_order(result, options)
+
   var order = List<Size>.filled_by(options.size, option => option)
   order.sort_with((a, b) => options[a].threshold.compare(options[b].threshold) > 0)
+
+  // The prover can't follow a sort that compares big integers, so its result is checked.
+  for at in 1..order.size {
+    invariant is_falling(order[..min(at, order.size)], options)
+
+    threshold = options[order[at]].threshold
+    if threshold.compare(options[order[at - 1]].threshold) > 0 { panic("the options are sorted") }
+    proof stays_falling(order, at, options)
+  }
+
   order
 }
 
 // Returns the best value that can be had without inspecting anything more, counting the fallback.
-pub fn LastingSearch.in_hand(self) -> Int? { @leader?.value else @fallback }
+pub fn LastingSearch.in_hand(self) -> Int? {
+  claim if result is some(best) {
+    (@fallback == best or @found.has(best))
+      and is_at_most(@fallback, best)
+      and every value in @found { is_at_most(value, best) }
+  } else {
+    @fallback is none and every value in @found { value is none }
+  }
+
+  @leader?.value else @fallback
+}
 
 // A new offer loses a tie with an earlier one, and wins a tie with the fallback.
 fn LastingSearch.would_lead(self, value: Int) -> Bool {
@@ -47,6 +120,41 @@ fn LastingSearch.would_lead(self, value: Int) -> Bool {
 }
 
 pub fn LastingSearch.next_action(self) -> Action {
+  // It stops exactly when the best value in hand reaches every remaining threshold.
+  claim (result is not :inspect(_)) == every at, option in @options {
+    @found[at] is not none or (@in_hand() is some(best) and option.threshold.is_reached_by(best))
+  }
+
+  // It never leaves an inspection that would pay for itself.
+  claim if result is not :inspect(_) and @in_hand() is some(best) {
+    every at, option in @options {
+      @found[at] is not none or not is_worth_inspecting(option.cost, option.outcomes, best)
+    }
+  }
+
+  // What it asks for is new, would pay for itself, and has the highest threshold that remains.
+  claim if result is :inspect(next) { next < @options.size and @found[next] is none }
+  claim if result is :inspect(next) and @in_hand() is some(best) {
+    is_worth_inspecting(@options[next].cost, @options[next].outcomes, best)
+  }
+
+  claim if result is :inspect(next) {
+    every at, option in @options {
+      @found[at] is not none or not @options[next].threshold.is_below(option.threshold)
+    }
+  }
+
+  // What it settles for exists, and is the best that's in hand.
+  claim if result is :choose(at) {
+    at < @options.size and @found[at] is not none and @found[at] == @in_hand()
+  }
+
+  claim if result is :walk_away { @fallback is not none and @fallback == @in_hand() }
+
+  proof if @next < @order.size and @in_hand() is some(best) {
+    lower_thresholds_are_reached(@options, @options[@order[@next]].threshold, best)
+  }
+
   if @order.get(@next) is some(option) and not @is_pointless(option) { return :inspect(option) }
   if @leader is some(offer) { :choose(offer.option) } else { :walk_away }
 }
@@ -58,11 +166,24 @@ fn LastingSearch.is_pointless(self, option: Size) -> Bool {
 // Records what an inspection found. The option needn't be the one that was advised, and the value
 // needn't be in its table.
 pub fn LastingSearch.record(edit self, option: Int, value: Int) fails RecordError {
+  claim succeeds == (0 <= option < @options.size and (old @found)[option] is none)
+  claim if succeeds {
+    @found == (old @found).with_item_at(option, some(value))
+  } else {
+    identical(self, old self)
+  }
+
+  claim identical(@options, old @options) and @fallback == old @fallback
+
   check_uninspected(@found, option)
 
-  @found[option] = value
   if @would_lead(value) { @leader = Offer { option, value } }
-  while @next < @order.size and @found[@order[@next]] is not none { @next += 1 }
+  @found[option] = value
+  while @next < @order.size and @found[@order[@next]] is not none {
+    decreases @order.size - @next
+
+    @next += 1
+  }
 }
 
 // Returns how the search will end if its advice is followed from here on.

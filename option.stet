@@ -33,6 +33,9 @@ pub type Option {
   claim every outcome in @outcomes { outcome.weight > 0 }
   claim @total_weight.value() == @outcomes.sum(row => row.weight)
   claim is_threshold(@threshold, @cost, @outcomes)
+  claim every in_hand: Int {
+    @threshold.is_reached_by(in_hand) == not is_worth_inspecting(@cost, @outcomes, in_hand)
+  }
 
 // Whether the expected improvement on the value in hand is more than the cost. Both sides are
 // multiplied by the total weight.
@@ -81,6 +84,12 @@ pub fn Option.new(cost: Int, table: [Outcome]) -> Option fails OptionError {
     threshold.numerator().value(),
     threshold.denominator().value(),
   )
+  prove every in_hand: Int {
+    threshold.is_reached_by(in_hand) == not is_worth_inspecting(cost, outcomes, in_hand)
+  } by {
+    threshold_decides(threshold, cost, outcomes, in_hand)
+  }
+
   Option { cost, outcomes, total_weight, threshold }
 }
 
@@ -88,7 +97,6 @@ pub fn Option.new(cost: Int, table: [Outcome]) -> Option fails OptionError {
 pub fn Option.is_pointless(self, in_hand: Int) -> Bool {
   claim result == not is_worth_inspecting(@cost, @outcomes, in_hand)
 
-  proof threshold_decides(@threshold, @cost, @outcomes, in_hand)
   @threshold.is_at_most(in_hand)
 }
 
