@@ -17,6 +17,24 @@ pub type ExpiringSearch {
   // The last offer that was recorded, which is the only one that's still open.
   latest: Offer?,
 }
+  claim @found.size == @options.size and (@options.size > 0 or @fallback is not none)
+  claim @plan.size == @options.size and respects_fallback(@plan, @fallback)
+  claim if @latest is some(offer) {
+    offer.option < @found.size and @found[offer.option] == offer.value
+  }
+  claim every at, value in @found {
+    value is none or (@latest is some(offer) and at <= offer.option)
+  }
+
+// No offer below the fallback is accepted. With no fallback, the last option is always taken.
+spec fn respects_fallback(plan: [Step], fallback: Int?) -> Bool {
+  if fallback is some(value) {
+    every step in plan { step.lowest_acceptable is some(lowest) and lowest >= value }
+  } else {
+    plan.size == 0
+      or plan[plan.size - 1] == Step { is_worth_inspecting: true, lowest_acceptable: none }
+  }
+}
 
 pub data Step {
   is_worth_inspecting: Bool,
@@ -33,6 +51,15 @@ fn reaches(value: Int, bar: Int?) -> Bool {
 // The options are listed in the order in which they come.
 pub fn ExpiringSearch.new(take options: List<Option>, fallback: Int?) -> ExpiringSearch
     fails NothingToChoose {
+  claim fails == ((old options).is_empty() and fallback is none)
+  claim if succeeds {
+    identical(result.options, old options) and result.fallback == fallback
+  }
+
+  claim if succeeds {
+    every value in result.found { value is none }
+  }
+
   if options.is_empty() and fallback is none { fail NothingToChoose {} }
 
   plan = plan_backward(options, fallback)
@@ -40,10 +67,25 @@ pub fn ExpiringSearch.new(take options: List<Option>, fallback: Int?) -> Expirin
   ExpiringSearch { options, fallback, found, plan, latest: none }
 }
 
+spec fn is_at_least(worth: Fraction, whole: Int) -> Bool {
+  whole * worth.denominator().value() <= worth.numerator().value()
+}
+
 // Starts at the last option, and keeps track of what it's worth to go on past the current one.
 fn plan_backward(options: [Option], fallback: Int?) -> List<Step> {
+  claim result.size == options.size and respects_fallback(result, fallback)
+
   var plan = List<Step>(), going_on = fallback.map(value => Fraction(value))
   for at, option in reverse options {
+    invariant plan.size == options.size - at
+    invariant if fallback is some(value) {
+      going_on is some(worth) and is_at_least(worth, value) and respects_fallback(plan, fallback)
+    } else if plan.size == 0 {
+      going_on is none
+    } else {
+      plan[0] == Step { is_worth_inspecting: true, lowest_acceptable: none }
+    }
+
     lowest_acceptable = if going_on is some(worth) { round_up(worth) } else { none }
     inspecting = worth_if_better(win_from(at, option, lowest_acceptable), going_on)
     plan.push(Step { is_worth_inspecting: inspecting is not none, lowest_acceptable })
@@ -61,6 +103,11 @@ fn win_from(at: Size, option: Option, lowest_acceptable: Int?) -> Win {
 // Going on is never worth more than the highest Int. But costs can take it below the lowest, and
 // then this returns none, since every offer beats it.
 fn round_up(worth: Fraction) -> Int? {
+  claim every value: Int { reaches(value, result) == worth.is_reached_by(value) }
+  claim every value: Int {
+    if is_at_least(worth, value) { result is some(lowest) and lowest >= value }
+  }
+
   whole = worth.numerator().div_rounded(worth.denominator(), :ceiling)
     else panic("a denominator is positive")
   if not whole.negative {
@@ -73,6 +120,14 @@ fn round_up(worth: Fraction) -> Int? {
 // Returns what it's worth to inspect an option and then go on if it doesn't win, or none if that's
 // no better than passing it over.
 fn worth_if_better(win: Win, going_on: Fraction?) -> Fraction? {
+  claim if going_on is some(worth) and result is some(better) {
+    every whole: Int {
+      if is_at_least(worth, whole) { is_at_least(better, whole) }
+    }
+  }
+
+  claim if going_on is none { result is not none }
+
   worth = going_on else return Fraction.of(win.payoff, win.out_of)
   surplus = worth.denominator().mul(win.payoff).sub(worth.numerator().mul(win.weight))
   if surplus.sign() <= 0 { return none }
@@ -81,10 +136,27 @@ fn worth_if_better(win: Win, going_on: Fraction?) -> Fraction? {
 
 // Whether it's too late to inspect or choose this option.
 pub fn ExpiringSearch.has_expired(self, option: Int) -> Bool {
+  claim result == any later, value in @found { later > option and value is not none }
+
   @latest is some(offer) and option < offer.option
 }
 
 pub fn ExpiringSearch.next_action(self) -> Action {
+  claim if result is :inspect(at) {
+    at < @options.size and @found[at] is none and not @has_expired(at)
+  }
+
+  claim if result is :choose(at) {
+    at < @options.size and @found[at] is not none and not @has_expired(at)
+  }
+
+  // It doesn't settle for less than the fallback, or walk away when there's none.
+  claim if result is :choose(at) and @fallback is some(fallback) {
+    @found[at] is some(value) and value >= fallback
+  }
+
+  claim if result is :walk_away { @fallback is not none }
+
   if @accepted_offer() is some(offer) { return :choose(offer.option) }
   for option in @first_to_come()..@options.size {
     if @plan[option].is_worth_inspecting { return :inspect(option) }
@@ -105,6 +177,18 @@ fn ExpiringSearch.first_to_come(self) -> Size {
 // Records what an inspection found, which makes every earlier option expire. The option needn't be
 // the one that was advised, and the value needn't be in its table.
 pub fn ExpiringSearch.record(edit self, option: Int, value: Int) fails RecordError {
+  claim succeeds
+    == (0 <= option < @options.size
+      and (old @found)[option] is none
+      and not (old self).has_expired(option))
+  claim if succeeds {
+    @found == (old @found).with_item_at(option, some(value))
+  } else {
+    identical(self, old self)
+  }
+
+  claim identical(@options, old @options) and @fallback == old @fallback
+
   check_uninspected(@found, option)
   if @has_expired(option) { fail RecordError.expired(option) }
 
