@@ -198,6 +198,8 @@ pub fn ExpiringSearch.record(edit self, option: Int, value: Int) fails RecordErr
 
 // Returns how the search will end if its advice is followed from here on.
 pub fn ExpiringSearch.forecast(self) -> Forecast {
+  claim result.option_count() == @options.size
+
   if @accepted_offer() is some(offer) { return tally(@options, @found, [], offer, @fallback) }
 
   var wins = List<Win>()

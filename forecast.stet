@@ -14,15 +14,23 @@ pub type Forecast {
   walk_away_share: Integer,
   total: Integer,
 }
+  claim @shares.sum(share => share.value()) + @walk_away_share.value() == @total.value()
+  claim @total.value() > 0 and @walk_away_share.value() >= 0
+  claim every share in @shares { share.value() >= 0 }
 
 // Returns the chance that the search ends by choosing this option.
 pub fn Forecast.chance_of(self, option: Size) -> Fraction {
   require option < @option_count()
+  claim result.numerator() == @shares[option] and result.denominator() == @total
 
   Fraction.of(@shares[option], @total)
 }
 
-pub fn Forecast.chance_of_walking_away(self) -> Fraction { Fraction.of(@walk_away_share, @total) }
+pub fn Forecast.chance_of_walking_away(self) -> Fraction {
+  claim result.numerator() == @walk_away_share and result.denominator() == @total
+
+  Fraction.of(@walk_away_share, @total)
+}
 
 pub fn Forecast.option_count(self) -> Size { @shares.size }
 
@@ -36,7 +44,7 @@ internal data Win {
   out_of: Integer,
   // What it adds to the expected gain, times its weight.
   payoff: Integer,
-}
+} where weight.sign() >= 0 and weight.compare(out_of) <= 0 and out_of.sign() > 0
 
 // Returns the Win in which an option is inspected and chosen on the spot, as it is for the given
 // outcomes. This is where the cost of inspecting it is charged, for all of its outcomes.
@@ -55,11 +63,17 @@ internal fn tally(
   held: Offer?,
   fallback: Int?,
 ) -> Forecast {
+  claim result.option_count() == options.size
+
   possible = up_to_certainty(wins)
   total = common_denominator(options.size, possible)
   var shares = List.filled(options.size, Integer.from_int(0))
   var gain = cost_so_far(options, found).mul(total).neg(), undecided = copy total
   for win in possible {
+    invariant shares.size == options.size
+    invariant shares.sum(share => share.value()) + undecided.value() == total.value()
+    invariant undecided.value() >= 0 and every share in shares { share.value() >= 0 }
+
     // This is the product of the weights that the other options have left.
     others = divide_exactly(undecided, win.out_of)
     share = others.mul(win.weight)
@@ -92,6 +106,8 @@ fn up_to_certainty(wins: [Win]) -> [Win] {
 
 // Multiplies the total weights of the options that can win.
 fn common_denominator(option_count: Size, wins: [Win]) -> Integer {
+  claim result.value() > 0
+
   var product = Integer.from_int(1), is_counted = List.filled(option_count, false)
   for win in wins {
     if not is_counted[win.option] { product = product.mul(win.out_of) }

@@ -193,6 +193,8 @@ pub fn LastingSearch.record(edit self, option: Int, value: Int) fails RecordErro
 // expected highest capped value too, since what a cap takes off is on average just the cost. So
 // it's enough to go through the capped values once, from the highest down.
 pub fn LastingSearch.forecast(self) -> Forecast {
+  claim result.option_count() == @options.size
+
   var contenders = List<Contender>()
   for option in @order[@next..] {
     if @is_pointless(option) { break }
