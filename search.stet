@@ -5,7 +5,7 @@
 pub type Action = inspect(Size) | choose(Size) | walk_away
 
 // An option that was inspected, and the value that it turned out to have.
-pub data Offer { option: Size, value: Int }
+internal data Offer { option: Size, value: Int }
 
 // A search with no options and no fallback has no way to end.
 pub data NothingToChoose {}

@@ -1,0 +1,48 @@
+// Runs both kinds of search on many options, and on long tables, in the built package.
+
+import random
+import stoplooking { ExpiringSearch, Forecast, Fraction, LastingSearch, Option, Outcome }
+
+// This is the slowest kind to forecast. A rare jackpot puts the threshold above every other value,
+// and all options can come to nothing, so no row can be left out.
+fn long_shot(rows: Size, edit rng: random.Rng) -> Option {
+  var table = List.filled_by(rows, _ => {
+    Outcome { value: rng.below(100_000), weight: 1 + rng.below(100) }
+  })
+
+  table.push(Outcome { value: 100_000_000, weight: 1 })
+  table.push(Outcome { value: 0, weight: 1 })
+  Option(rng.below(2), table)
+}
+
+fn check_chances(forecast: Forecast) {
+  var total = forecast.chance_of_walking_away()
+  for option in 0..forecast.option_count() { total = total.add(forecast.chance_of(option)) }
+  if total != Fraction(1) { panic("the chances don't add up to one") }
+}
+
+fn check(count: Size, rows: Size) {
+  var rng = random.new(1)
+  options = List.filled_by(count, _ => long_shot(rows, edit rng))
+  var lasting = LastingSearch(options, 0), expiring = ExpiringSearch(options, 0)
+
+  with_recall = lasting.forecast()
+  without_recall = expiring.forecast()
+  check_chances(with_recall)
+  check_chances(without_recall)
+  if with_recall.expected_gain.compare(without_recall.expected_gain) <= 0 {
+    panic("keeping offers should gain more")
+  }
+
+  while lasting.next_action() is :inspect(option) { lasting.record(option, -1) }
+  while expiring.next_action() is :inspect(option) { expiring.record(option, -1) }
+  if lasting.found.has(none) or expiring.found.has(none) { panic("an option was left out") }
+  if lasting.next_action() != :walk_away or expiring.next_action() != :walk_away {
+    panic("every offer was below the fallback")
+  }
+}
+
+fn main() {
+  check(count: 2000, rows: 20)
+  check(count: 10, rows: 20_000)
+}
