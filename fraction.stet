@@ -64,7 +64,7 @@ pub spec fn Fraction.is_reached_by(self, whole: Int) -> Bool {
 
 pub fn Fraction.add(self, other: Fraction) -> Fraction {
   if @denominator == other.denominator {
-    return Fraction { numerator: @numerator.add(other.numerator), denominator: @denominator }
+    return Fraction { numerator: @numerator.add(other.numerator), denominator: copy @denominator }
   }
 
   Fraction {
