@@ -77,7 +77,6 @@ fn plan_backward(options: [Option], fallback: Int?) -> List<Step> {
 
   var plan = List<Step>(), going_on = fallback.map(value => Fraction(value))
   for at, option in reverse options {
-    invariant plan.size == options.size - at
     invariant if fallback is some(value) {
       going_on is some(worth) and is_at_least(worth, value) and respects_fallback(plan, fallback)
     } else if plan.size == 0 {

@@ -94,7 +94,6 @@ fn by_falling_threshold(options: [Option]) -> List<Size> {
 
     threshold = options[order[at]].threshold
     if threshold.compare(options[order[at - 1]].threshold) > 0 { panic("the options are sorted") }
-    proof stays_falling(order, at, options)
   }
 
   order

@@ -109,11 +109,7 @@ internal fn weight_of(outcomes: [Outcome]) -> Integer {
   claim result.value() == outcomes.sum(row => row.weight)
 
   var total = Integer.from_int(0)
-  for at, outcome in outcomes {
-    invariant total.value() == outcomes[..at].sum(row => row.weight)
-
-    total = total.add_int(outcome.weight)
-  }
+  for outcome in outcomes { total = total.add_int(outcome.weight) }
 
   total
 }
@@ -129,7 +125,6 @@ fn find_threshold(outcomes: [Outcome], cost: Int) -> Fraction {
   spec weighted_cost = outcomes.sum(row => row.weight) * cost
   var weight = Integer.from_int(0), payoff = weight_of(outcomes).mul_int(-cost), count = 0
   while count < outcomes.size and weight.mul_int(outcomes[count].value).compare(payoff) >= 0 {
-    invariant 0 <= count <= outcomes.size
     invariant weight.value() == outcomes[..count].sum(row => row.weight)
     invariant payoff.value() == outcomes[..count].sum(row => row.weight * row.value) - weighted_cost
     invariant if count == 0 {

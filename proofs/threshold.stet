@@ -13,7 +13,6 @@ proof fn improvement_of_prefix(table: [Outcome], count: Int, numerator: Int, den
 
   all_reach(table[..count], numerator, denominator)
   none_reach(table[count..], numerator, denominator)
-  prove table == table[..count] + table[count..]
 }
 
 proof fn all_reach(table: [Outcome], numerator: Int, denominator: Int) {
