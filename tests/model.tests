@@ -1,7 +1,6 @@
 // Compares the package with trying every plan and every combination of outcomes. The model knows
 // nothing of thresholds, and its arithmetic is in plain Ints.
 
-import arrays
 import random
 import stoplooking { Action, ExpiringSearch, Forecast, Fraction, LastingSearch, Option, Outcome }
 
@@ -233,7 +232,12 @@ test "both kinds agree with the model on 10,000 random cases" {
   var rng = random.new(1)
   for _ in 0..10_000 {
     case = Case {
-      sketches: arrays.map([0; 4], _ => random_sketch(edit rng)),
+      sketches: [
+        random_sketch(edit rng),
+        random_sketch(edit rng),
+        random_sketch(edit rng),
+        random_sketch(edit rng),
+      ],
       last: rng.below(4),
       fallback: if rng.below(2) == 0 { none } else { random_value(edit rng) },
       records: List.filled_by(rng.below(3), _ => (Position(rng.below(4)), random_value(edit rng))),
