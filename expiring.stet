@@ -1,10 +1,16 @@
 // A search in which the options come in a fixed order, and an offer expires as soon as a later
 // option is inspected. An option can be passed over for free, and the fallback never expires.
 
+import ./backward {
+  Worth, accepted_prefix, accepted_value, accepted_weight, best_worth, is_as_good, is_less,
+  split_by_acceptance, worth_of_inspecting,
+}
 import ./forecast { Forecast, Win, tally }
 import ./fraction { Fraction }
-import ./option { Option }
+import ./option { Option, Outcome }
 import ./search { Action, NothingToChoose, Offer, RecordError, check_uninspected }
+
+part proofs/plan
 
 pub type ExpiringSearch {
   pub readonly options: List<Option>,
@@ -19,6 +25,10 @@ pub type ExpiringSearch {
 }
   claim @found.size == @options.size and (@options.size > 0 or @fallback is not none)
   claim @plan.size == @options.size and respects_fallback(@plan, @fallback)
+  // The plan is the one that working backward gives.
+  claim every at, step in @plan {
+    is_best_step(step, @options[at], best_worth(@options, at + 1, @fallback))
+  }
   claim if @latest is some(offer) {
     offer.option < @found.size and @found[offer.option] == offer.value
   }
@@ -36,13 +46,31 @@ spec fn respects_fallback(plan: [Step], fallback: Int?) -> Bool {
   }
 }
 
+// An option is inspected just if that beats passing it over, and an offer is accepted just if it's
+// as good as going on.
+spec fn is_best_step(step: Step, option: Option, going_on: Worth?) -> Bool {
+  step.is_worth_inspecting == is_less(going_on, worth_of_inspecting(option, going_on))
+    and is_best_bar(step.lowest_acceptable, going_on)
+}
+
+spec fn is_best_bar(lowest_acceptable: Int?, going_on: Worth?) -> Bool {
+  every offer: Int {
+    is_as_good(offer, going_on)
+      == if lowest_acceptable is some(lowest) { offer >= lowest } else { true }
+  }
+}
+
 pub data Step {
   is_worth_inspecting: Bool,
   // The least offer that's as good as going on. It's none if every offer is.
   lowest_acceptable: Int?,
 }
 
-pub fn Step.accepts(self, value: Int) -> Bool { reaches(value, @lowest_acceptable) }
+pub fn Step.accepts(self, value: Int) -> Bool {
+  claim result == not (@lowest_acceptable is some(lowest) and value < lowest)
+
+  reaches(value, @lowest_acceptable)
+}
 
 fn reaches(value: Int, bar: Int?) -> Bool {
   if bar is some(lowest) { value >= lowest } else { true }
@@ -74,9 +102,22 @@ spec fn is_at_least(worth: Fraction, whole: Int) -> Bool {
 // Starts at the last option, and keeps track of what it's worth to go on past the current one.
 fn plan_backward(options: [Option], fallback: Int?) -> List<Step> {
   claim result.size == options.size and respects_fallback(result, fallback)
+  claim every at, step in result {
+    is_best_step(step, options[at], best_worth(options, at + 1, fallback))
+  }
 
   var plan = List<Step>(), going_on = fallback.map(value => Fraction(value))
   for at, option in reverse options {
+    invariant plan.size == options.size - at
+    invariant as_worth(going_on) == best_worth(options, at, fallback)
+    invariant every done, step in plan {
+      is_best_step(
+        step,
+        options[options.size - 1 - done],
+        best_worth(options, options.size - done, fallback),
+      )
+    }
+
     invariant if fallback is some(value) {
       going_on is some(worth) and is_at_least(worth, value) and respects_fallback(plan, fallback)
     } else if plan.size == 0 {
@@ -86,7 +127,15 @@ fn plan_backward(options: [Option], fallback: Int?) -> List<Step> {
     }
 
     lowest_acceptable = if going_on is some(worth) { round_up(worth) } else { none }
-    inspecting = worth_if_better(win_from(at, option, lowest_acceptable), going_on)
+    prove is_best_bar(lowest_acceptable, as_worth(going_on))
+    win = win_from(at, option, lowest_acceptable)
+    proof worth_by_best_bar(win, at, option, lowest_acceptable, as_worth(going_on))
+    inspecting = worth_if_better(win, going_on)
+    prove is_best_step(
+      Step { is_worth_inspecting: inspecting is not none, lowest_acceptable },
+      option,
+      as_worth(going_on),
+    )
     plan.push(Step { is_worth_inspecting: inspecting is not none, lowest_acceptable })
     if inspecting is not none { going_on = inspecting }
   }
@@ -96,7 +145,11 @@ fn plan_backward(options: [Option], fallback: Int?) -> List<Step> {
 }
 
 fn win_from(at: Size, option: Option, lowest_acceptable: Int?) -> Win {
-  Win.on_sight(at, option, option.top_outcomes(value => reaches(value, lowest_acceptable)))
+  claim is_win_from(result, at, option, lowest_acceptable)
+
+  accepted = option.top_outcomes(value => reaches(value, lowest_acceptable))
+  proof accepted_prefix(option.outcomes, accepted.size, bar_as_worth(lowest_acceptable))
+  Win.on_sight(at, option, accepted)
 }
 
 // Going on is never worth more than the highest Int. But costs can take it below the lowest, and
@@ -127,8 +180,13 @@ fn worth_if_better(win: Win, going_on: Fraction?) -> Fraction? {
 
   claim if going_on is none { result is not none }
 
+  spec inspecting = worth_of_win(win, as_worth(going_on))
+  claim (result is not none) == is_less(as_worth(going_on), inspecting)
+  claim result is none or as_worth(result) == inspecting
+
   worth = going_on else return Fraction.of(win.payoff, win.out_of)
   surplus = worth.denominator().mul(win.payoff).sub(worth.numerator().mul(win.weight))
+  proof if as_worth(going_on) is some(exact) { surplus_decides(win, exact) }
   if surplus.sign() <= 0 { return none }
   Fraction.of(worth.numerator().mul(win.out_of).add(surplus), worth.denominator().mul(win.out_of))
 }

@@ -49,6 +49,11 @@ internal data Win {
 // Returns the Win in which an option is inspected and chosen on the spot, as it is for the given
 // outcomes. This is where the cost of inspecting it is charged, for all of its outcomes.
 internal fn Win.on_sight(at: Size, option: Option, accepted: [Outcome]) -> Win {
+  claim result.option == at and result.out_of.value() == option.total_weight.value()
+  claim result.weight.value() == accepted.sum(row => row.weight)
+  claim result.payoff.value()
+    == accepted.sum(row => row.weight * row.value) - option.cost * option.total_weight.value()
+
   var payoff = option.total_weight.mul_int(-option.cost)
   for outcome in accepted { payoff = payoff.add(outcome.weighted_value()) }
   Win { option: at, weight: weight_of(accepted), out_of: option.total_weight, payoff }

@@ -29,7 +29,7 @@ pub type Option {
   // The least value in hand that makes inspecting this option pointless.
   pub readonly threshold: Fraction,
 }
-  claim @cost >= 0 and @outcomes.size > 0
+  claim @cost >= 0 and @outcomes.size > 0 and is_descending(@outcomes)
   claim every outcome in @outcomes { outcome.weight > 0 }
   claim @total_weight.value() == @outcomes.sum(row => row.weight)
   claim is_threshold(@threshold, @cost, @outcomes)

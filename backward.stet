@@ -1,0 +1,69 @@
+// What it means to work backward through options whose offers expire. These definitions are only
+// for claims. They go through every row of a table, and share no code with the search.
+
+import ./option { Option, Outcome }
+
+part proofs/backward
+
+// An exact expected value. Where one is optional, none means that there would be nothing to choose,
+// which is worse than any value.
+pub spec data Worth { numerator: Int, denominator: Int }
+
+pub spec fn is_less(a: Worth?, b: Worth) -> Bool {
+  if a is some(known) {
+    known.numerator * b.denominator < b.numerator * known.denominator
+  } else {
+    true
+  }
+}
+
+pub spec fn is_as_good(offer: Int, going_on: Worth?) -> Bool {
+  if going_on is some(worth) { offer * worth.denominator >= worth.numerator } else { true }
+}
+
+// The most that can be expected from the options from `at` on, net of what they cost to inspect.
+pub spec fn best_worth(options: [Option], at: Int, fallback: Int?) -> Worth? {
+  decreases options.size - at
+  claim if result is some(worth) { worth.denominator > 0 }
+  claim (result is none) == (fallback is none and not 0 <= at < options.size)
+
+  if not 0 <= at < options.size {
+    return if fallback is some(value) { Worth { numerator: value, denominator: 1 } } else { none }
+  }
+
+  going_on = best_worth(options, at + 1, fallback)
+  inspecting = worth_of_inspecting(options[at], going_on)
+  if is_less(going_on, inspecting) { inspecting } else { going_on }
+}
+
+// What it's worth to pay for an inspection, and then take the better of its offer and going on.
+pub spec fn worth_of_inspecting(option: Option, going_on: Worth?) -> Worth {
+  claim result.denominator > 0 or (going_on is some(worth) and worth.denominator <= 0)
+
+  weight = option.outcomes.sum(row => row.weight)
+  if going_on is some(worth) {
+    Worth {
+      numerator: better_of_each(option.outcomes, worth) - option.cost * weight * worth.denominator,
+      denominator: weight * worth.denominator,
+    }
+  } else {
+    Worth {
+      numerator: option.outcomes.sum(row => row.weight * row.value) - option.cost * weight,
+      denominator: weight,
+    }
+  }
+}
+
+spec fn better_of_each(table: [Outcome], going_on: Worth) -> Int {
+  table.sum(row => row.weight * max(row.value * going_on.denominator, going_on.numerator))
+}
+
+// The weight of the rows whose offers are as good as going on.
+pub spec fn accepted_weight(table: [Outcome], going_on: Worth?) -> Int {
+  table.sum(row => if is_as_good(row.value, going_on) { row.weight } else { 0 })
+}
+
+// The weighted sum of those offers.
+pub spec fn accepted_value(table: [Outcome], going_on: Worth?) -> Int {
+  table.sum(row => if is_as_good(row.value, going_on) { row.weight * row.value } else { 0 })
+}

@@ -1,0 +1,65 @@
+// Why the plan that's computed is the one that working backward gives.
+
+part of expiring
+
+spec fn as_worth(fraction: Fraction?) -> Worth? {
+  known = fraction else return none
+  Worth { numerator: known.numerator().value(), denominator: known.denominator().value() }
+}
+
+spec fn bar_as_worth(bar: Int?) -> Worth? {
+  if bar is some(lowest) { Worth { numerator: lowest, denominator: 1 } } else { none }
+}
+
+// Whether this is the Win in which an option is inspected, and chosen if its offer reaches a bar.
+spec fn is_win_from(win: Win, at: Int, option: Option, bar: Int?) -> Bool {
+  is_win_over(win, at, option, bar_as_worth(bar))
+}
+
+spec fn is_win_over(win: Win, at: Int, option: Option, going_on: Worth?) -> Bool {
+  weight = option.outcomes.sum(row => row.weight)
+  win.option == at
+    and win.out_of.value() == weight
+    and win.weight.value() == accepted_weight(option.outcomes, going_on)
+    and win.payoff.value() == accepted_value(option.outcomes, going_on) - option.cost * weight
+}
+
+// What it's worth to try for a Win, and go on if it doesn't come true.
+spec fn worth_of_win(win: Win, going_on: Worth?) -> Worth {
+  worth = going_on
+    else return Worth { numerator: win.payoff.value(), denominator: win.out_of.value() }
+  Worth {
+    numerator: win.payoff.value() * worth.denominator
+      + (win.out_of.value() - win.weight.value()) * worth.numerator,
+    denominator: win.out_of.value() * worth.denominator,
+  }
+}
+
+proof fn same_rows_accepted(table: [Outcome], bar: Int?, going_on: Worth?) {
+  require is_best_bar(bar, going_on)
+  claim accepted_weight(table, bar_as_worth(bar)) == accepted_weight(table, going_on)
+  claim accepted_value(table, bar_as_worth(bar)) == accepted_value(table, going_on)
+
+  if table.size > 0 { same_rows_accepted(table[..table.size - 1], bar, going_on) }
+}
+
+proof fn worth_by_best_bar(win: Win, at: Int, option: Option, bar: Int?, going_on: Worth?) {
+  require is_win_from(win, at, option, bar) and is_best_bar(bar, going_on)
+  claim is_win_over(win, at, option, going_on)
+  claim worth_of_win(win, going_on) == worth_of_inspecting(option, going_on)
+
+  same_rows_accepted(option.outcomes, bar, going_on)
+  if going_on is some(worth) { split_by_acceptance(option.outcomes, worth) }
+}
+
+proof fn surplus_decides(win: Win, going_on: Worth) {
+  require going_on.denominator > 0
+  claim is_less(going_on, worth_of_win(win, going_on))
+    == (going_on.denominator * win.payoff.value() > going_on.numerator * win.weight.value())
+
+  surplus = going_on.denominator * win.payoff.value() - going_on.numerator * win.weight.value()
+  trying = worth_of_win(win, going_on)
+  prove trying.numerator * going_on.denominator - going_on.numerator * trying.denominator
+    == surplus * going_on.denominator
+  prove (surplus * going_on.denominator > 0) == (surplus > 0)
+}
