@@ -214,10 +214,39 @@ pub fn ExpiringSearch.next_action(self) -> Action {
 
   claim if result is :walk_away { @fallback is not none }
 
+  // It doesn't walk away from an open offer that's as good as the fallback.
+  claim if result is :walk_away and @fallback is some(fallback) {
+    every at, found in @found {
+      if found is some(value) and not @has_expired(at) { value < fallback }
+    }
+  }
+
+  // The open offer is chosen exactly when it's as good as going on.
+  claim every at, found in @found {
+    if found is some(value) and not @has_expired(at) {
+      (result == :choose(at)) == is_as_good(value, best_worth(@options, at + 1, @fallback))
+    }
+  }
+
+  // Otherwise it asks for the first option to come that's worth inspecting, if there is one.
+  claim if result is :inspect(at) { @plan[at].is_worth_inspecting }
+  claim every at, step in @plan {
+    if step.is_worth_inspecting and @found[at] is none and not @has_expired(at) {
+      result is :choose(_) or (result is :inspect(next) and next <= at)
+    }
+  }
+
   if @accepted_offer() is some(offer) { return :choose(offer.option) }
   for option in @first_to_come()..@options.size {
     if @plan[option].is_worth_inspecting { return :inspect(option) }
   }
+
+  proof passing_keeps_worth(self, @first_to_come())
+  prove if @latest is some(offer) {
+    not is_as_good(offer.value, best_worth(@options, offer.option + 1, @fallback))
+  }
+
+  prove if @latest is some(offer) and @fallback is some(fallback) { offer.value < fallback }
 
   :walk_away
 }

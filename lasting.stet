@@ -150,6 +150,13 @@ pub fn LastingSearch.next_action(self) -> Action {
 
   claim if result is :walk_away { @fallback is not none and @fallback == @in_hand() }
 
+  // It doesn't walk away from an offer that's as good as the fallback.
+  claim if result is :walk_away and @fallback is some(fallback) {
+    every found in @found {
+      if found is some(value) { value < fallback }
+    }
+  }
+
   proof if @next < @order.size and @in_hand() is some(best) {
     lower_thresholds_are_reached(@options, @options[@order[@next]].threshold, best)
   }

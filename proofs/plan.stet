@@ -63,3 +63,13 @@ proof fn surplus_decides(win: Win, going_on: Worth) {
     == surplus * going_on.denominator
   prove (surplus * going_on.denominator > 0) == (surplus > 0)
 }
+
+// If nothing from some option on is worth inspecting, going on is worth just the fallback.
+proof fn passing_keeps_worth(search: ExpiringSearch, from: Int) {
+  require 0 <= from <= search.plan.size
+  require every at in from..search.plan.size { not search.plan[at].is_worth_inspecting }
+  decreases search.plan.size - from
+  claim best_worth(search.options, from, search.fallback) == bar_as_worth(search.fallback)
+
+  if from < search.plan.size { passing_keeps_worth(search, from + 1) }
+}
