@@ -5,7 +5,7 @@ import ./backward {
   Worth, accepted_prefix, accepted_value, accepted_weight, best_worth, is_as_good, is_less,
   split_by_acceptance, worth_of_inspecting,
 }
-import ./forecast { Forecast, Win, tally }
+import ./forecast { Forecast, Win, is_certain, no_win_no_share, tally }
 import ./fraction { Fraction }
 import ./option { Option, Outcome }
 import ./search { Action, NothingToChoose, Offer, RecordError, check_uninspected }
@@ -146,6 +146,7 @@ fn plan_backward(options: [Option], fallback: Int?) -> List<Step> {
 
 fn win_from(at: Size, option: Option, lowest_acceptable: Int?) -> Win {
   claim is_win_from(result, at, option, lowest_acceptable)
+  claim if lowest_acceptable is none { is_certain(result) }
 
   accepted = option.top_outcomes(value => reaches(value, lowest_acceptable))
   proof accepted_prefix(option.outcomes, accepted.size, bar_as_worth(lowest_acceptable))
@@ -286,15 +287,32 @@ pub fn ExpiringSearch.record(edit self, option: Int, value: Int) fails RecordErr
 pub fn ExpiringSearch.forecast(self) -> Forecast {
   claim result.option_count() == @options.size
 
+  // An ending that can't happen has no chance.
+  claim every at in 0..@options.size {
+    if @has_expired(at) { result.share_of(at) == 0 }
+  }
+
+  claim if @fallback is none { result.share_of_walking_away() == 0 }
+
   if @accepted_offer() is some(offer) { return tally(@options, @found, [], offer, @fallback) }
 
   var wins = List<Win>()
   for at in @first_to_come()..@options.size {
+    invariant every win in wins { win.option >= @first_to_come() }
+    invariant if @fallback is none and at == @options.size and at > @first_to_come() {
+      wins.size > 0 and is_certain(wins[wins.size - 1])
+    }
+
     step = @plan[at]
     if step.is_worth_inspecting {
       wins.push(win_from(at, @options[at], step.lowest_acceptable))
     }
   }
 
-  tally(@options, @found, wins, none, @fallback)
+  forecast = tally(@options, @found, wins, none, @fallback)
+  prove every at in 0..@first_to_come() { forecast.share_of(at) == 0 } by {
+    no_win_no_share(wins, wins.size, forecast.total_share(), at)
+  }
+
+  forecast
 }

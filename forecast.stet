@@ -5,6 +5,8 @@ import ./fraction { Fraction, divide_exactly }
 import ./option { Option, Outcome, weight_of }
 import ./search { Offer }
 
+part proofs/tally
+
 // An ending's chance is its share of the total. They have one denominator, so it's kept only once.
 pub type Forecast {
   // The expected value of what's chosen, or of the fallback, less the cost of every inspection.
@@ -17,6 +19,20 @@ pub type Forecast {
   claim @shares.sum(share => share.value()) + @walk_away_share.value() == @total.value()
   claim @total.value() > 0 and @walk_away_share.value() >= 0
   claim every share in @shares { share.value() >= 0 }
+
+// For claims, each ending's chance is its share divided by `total_share`.
+pub spec fn Forecast.share_of(self, option: Int) -> Int {
+  if 0 <= option < @shares.size { @shares[option].value() } else { 0 }
+}
+
+pub spec fn Forecast.share_of_walking_away(self) -> Int { @walk_away_share.value() }
+pub spec fn Forecast.total_share(self) -> Int { @total.value() }
+
+// The cost of the inspections that have been recorded.
+pub spec fn spent(options: [Option], found: [Int?]) -> Int {
+  range_list(0, min(options.size, found.size))
+    .sum(at => if found[at] is none { 0 } else { options[at].cost })
+}
 
 // Returns the chance that the search ends by choosing this option.
 pub fn Forecast.chance_of(self, option: Size) -> Fraction {
@@ -68,25 +84,57 @@ internal fn tally(
   held: Offer?,
   fallback: Int?,
 ) -> Forecast {
-  claim result.option_count() == options.size
+  proved require found.size == options.size
+  proved require held is not none or fallback is not none or any win in wins { is_certain(win) }
+
+  spec whole = result.total_share()
+  spec left = undecided_after(wins, wins.size, whole)
+  claim result.option_count() == options.size and divides_evenly(wins, wins.size, whole)
+  claim every option in 0..options.size {
+    result.share_of(option)
+      == share_after(wins, wins.size, whole, option)
+        + if held is some(offer) and offer.option == option { left } else { 0 }
+  }
+
+  claim result.share_of_walking_away() == if held is none { left } else { 0 }
+  claim if held is none and fallback is none { left == 0 }
+  claim result.expected_gain.denominator().value() == whole
+  claim result.expected_gain.numerator().value()
+    == payoff_after(wins, wins.size, whole)
+      + left * (held?.value else fallback else 0)
+      - spent(options, found) * whole
 
   possible = up_to_certainty(wins)
   total = common_denominator(options.size, possible)
   var shares = List.filled(options.size, Integer.from_int(0))
   var gain = cost_so_far(options, found).mul(total).neg(), undecided = copy total
-  for win in possible {
+  for at, win in possible {
+    invariant undecided.value() == undecided_after(wins, at, total.value())
+    invariant divides_evenly(wins, at, total.value())
+    invariant gain.value()
+      == payoff_after(wins, at, total.value()) - spent(options, found) * total.value()
+    invariant every option, share in shares {
+      share.value() == share_after(wins, at, total.value(), option)
+    }
+
+    invariant if at > 0 and is_certain(wins[at - 1]) { undecided.value() == 0 }
     invariant shares.size == options.size
     invariant shares.sum(share => share.value()) + undecided.value() == total.value()
     invariant undecided.value() >= 0 and every share in shares { share.value() >= 0 }
 
     // This is the product of the weights that the other options have left.
     others = divide_exactly(undecided, win.out_of)
+    proof one_more_win(wins, at, total.value(), others.value())
     share = others.mul(win.weight)
     shares[win.option] = shares[win.option].add(share)
     undecided = undecided.sub(share)
     gain = gain.add(others.mul(win.payoff))
   }
 
+  proof nothing_after_certainty(wins, possible.size, wins.size, total.value())
+
+  // This shows that the panic below is never reached.
+  prove held is not none or fallback is not none or undecided.value() == 0
   if not undecided.is_zero() {
     value = held?.value else fallback else panic("with nothing in hand, some win is certain")
     gain = gain.add(undecided.mul_int(value))
@@ -102,6 +150,14 @@ internal fn tally(
 
 // Nothing after a certain win can happen, and leaving it out keeps the numbers short.
 fn up_to_certainty(wins: [Win]) -> [Win] {
+  claim result.size <= wins.size and result == wins[..result.size]
+  claim (result.size > 0 and is_certain(wins[result.size - 1]))
+    or (result.size == wins.size and every win in wins { not is_certain(win) })
+
+  prove every win in wins { is_certain(win) == (win.weight == win.out_of) } by {
+    win.weight.equals_by_value(win.out_of)
+  }
+
   if wins.find_where(win => win.weight == win.out_of) is some(last) {
     wins[..last + 1]
   } else {
@@ -123,8 +179,14 @@ fn common_denominator(option_count: Size, wins: [Win]) -> Integer {
 }
 
 fn cost_so_far(options: [Option], found: [Int?]) -> Integer {
+  proved require found.size == options.size
+  claim result.value() == spent(options, found)
+
   var cost = Integer.from_int(0)
   for at, option in options {
+    invariant cost.value()
+      == range_list(0, at).sum(each => if found[each] is none { 0 } else { options[each].cost })
+
     if found[at] is not none { cost = cost.add_int(option.cost) }
   }
 

@@ -2,7 +2,7 @@
 // threshold, and stop once the best value in hand reaches the next one.
 
 import big { Integer }
-import ./forecast { Forecast, Win, tally }
+import ./forecast { Forecast, Win, is_certain, no_win_no_share, spent, tally }
 import ./fraction { Fraction }
 import ./option { Option, is_worth_inspecting }
 import ./search { Action, NothingToChoose, Offer, RecordError, check_uninspected }
@@ -201,15 +201,71 @@ pub fn LastingSearch.record(edit self, option: Int, value: Int) fails RecordErro
 pub fn LastingSearch.forecast(self) -> Forecast {
   claim result.option_count() == @options.size
 
+  // An ending that can't happen has no chance: choosing an offer that's been beaten or an option
+  // that isn't worth inspecting, or walking away from an offer that's as good as the fallback.
+  claim every at in 0..@options.size {
+    if not @can_still_win(at) { result.share_of(at) == 0 }
+  }
+
+  claim if @fallback is none
+      or any found in @found { found is some(value) and is_at_most(@fallback, value) } {
+    result.share_of_walking_away() == 0
+  }
+
+  // Once the advice is to stop, that ending is certain, and so is the gain.
+  claim if @next_action() is :choose(at) { result.share_of(at) == result.total_share() }
+  claim if @next_action() is :walk_away { result.share_of_walking_away() == result.total_share() }
+  claim if @next_action() is not :inspect(_) and @in_hand() is some(best) {
+    result.expected_gain.numerator().value()
+      == (best - spent(@options, @found)) * result.expected_gain.denominator().value()
+  }
+
   var contenders = List<Contender>()
-  for option in @order[@next..] {
+  for done, option in @order[@next..] {
+    invariant every each in contenders { @is_contending(each.win.option) }
+    invariant if done > 0 and @in_hand() is none {
+      any each in contenders { is_certain(each.win) }
+    }
+
+    invariant done == 0 or not @is_pointless(@order[@next])
+    invariant if done == 0 { contenders.size == 0 }
+
     if @is_pointless(option) { break }
     if @found[option] is none { @add_contenders(option, edit contenders) }
   }
 
   // The sort is stable, so of equal offers, the one that's inspected first wins.
   contenders.sort_with((a, b) => a.beats(b))
-  tally(@options, @found, contenders.map(each => each.win), @leader, @fallback)
+  wins = contenders.map(each => each.win)
+  prove every win in wins { @is_contending(win.option) }
+  prove if @in_hand() is none {
+    any win in wins { is_certain(win) }
+  }
+
+  prove if @next_action() is not :inspect(_) { wins.size == 0 }
+  forecast = tally(@options, @found, wins, @leader, @fallback)
+  prove every at in 0..@options.size {
+    if not @can_still_win(at) { forecast.share_of(at) == 0 }
+  } by {
+    no_win_no_share(wins, wins.size, forecast.total_share(), at)
+  }
+
+  forecast
+}
+
+spec fn LastingSearch.can_still_win(self, at: Int) -> Bool {
+  @is_contending(at) or (@leader is some(offer) and offer.option == at)
+}
+
+// Whether an option is yet to be inspected, and would pay for that.
+spec fn LastingSearch.is_contending(self, at: Int) -> Bool {
+  0 <= at < @options.size
+    and @found[at] is none
+    and if (@leader?.value else @fallback) is some(best) {
+      is_worth_inspecting(@options[at].cost, @options[at].outcomes, best)
+    } else {
+      true
+    }
 }
 
 type Contender { capped_value: Fraction, is_capped: Bool, win: Win }
@@ -222,13 +278,27 @@ fn Contender.beats(self, other: Contender) -> Bool {
 
 // Adds each capped value of an option that would beat what's in hand, from the highest down.
 fn LastingSearch.add_contenders(self, at: Size, edit contenders: List<Contender>) {
+  spec earlier = old contenders
+  claim contenders.size > earlier.size and every index, each in contenders {
+    if index < earlier.size { identical(each, earlier[index]) } else { each.win.option == at }
+  }
+
+  claim if @in_hand() is none { is_certain(contenders[contenders.size - 1].win) }
+
   option = @options[at]
   capped = option.top_outcomes(value => option.threshold.is_at_most(value))
   on_sight = Win.on_sight(at, option, capped)
   var out_of = on_sight.out_of.sub(on_sight.weight)
   contenders.push(Contender { capped_value: option.threshold, is_capped: true, win: on_sight })
 
-  for outcome in option.outcomes[capped.size..] {
+  for done, outcome in option.outcomes[capped.size..] {
+    invariant contenders.size > earlier.size and every index, each in contenders {
+      if index < earlier.size { identical(each, earlier[index]) } else { each.win.option == at }
+    }
+
+    invariant out_of.value() == option.outcomes[capped.size + done..].sum(row => row.weight)
+    invariant if out_of.value() == 0 { is_certain(contenders[contenders.size - 1].win) }
+
     if not @would_lead(outcome.value) { break }
     weight = Integer.from_int(outcome.weight)
     win = Win { option: at, weight, out_of, payoff: outcome.weighted_value() }
