@@ -67,3 +67,44 @@ pub spec fn accepted_weight(table: [Outcome], going_on: Worth?) -> Int {
 pub spec fn accepted_value(table: [Outcome], going_on: Worth?) -> Int {
   table.sum(row => if is_as_good(row.value, going_on) { row.weight * row.value } else { 0 })
 }
+
+// The chance that someone who follows the best plan from option `from` on gets as far as `at`,
+// which takes turning down each offer that's inspected on the way.
+pub spec fn chance_of_reaching(options: [Option], from: Int, at: Int, fallback: Int?) -> Worth {
+  decreases at
+  claim result.denominator > 0
+
+  if not 0 <= from < at <= options.size { return Worth { numerator: 1, denominator: 1 } }
+
+  before = chance_of_reaching(options, from, at - 1, fallback)
+  if not is_inspected(options, at - 1, fallback) { return before }
+
+  table = options[at - 1].outcomes
+  weight = table.sum(row => row.weight)
+  turned_down = weight - accepted_weight(table, best_worth(options, at, fallback))
+  Worth { numerator: before.numerator * turned_down, denominator: before.denominator * weight }
+}
+
+// The chance that they get as far as `at`, inspect it, and accept its offer.
+pub spec fn chance_of_accepting(options: [Option], from: Int, at: Int, fallback: Int?) -> Worth {
+  if at < from or not is_inspected(options, at, fallback) {
+    return Worth { numerator: 0, denominator: 1 }
+  }
+
+  reaching = chance_of_reaching(options, from, at, fallback)
+  table = options[at].outcomes
+  Worth {
+    numerator: reaching.numerator * accepted_weight(table, best_worth(options, at + 1, fallback)),
+    denominator: reaching.denominator * table.sum(row => row.weight),
+  }
+}
+
+pub spec fn is_inspected(options: [Option], at: Int, fallback: Int?) -> Bool {
+  going_on = best_worth(options, at + 1, fallback)
+  0 <= at < options.size and is_less(going_on, worth_of_inspecting(options[at], going_on))
+}
+
+// Whether `numerator / denominator` has this value.
+pub spec fn is_equal(numerator: Int, denominator: Int, value: Worth) -> Bool {
+  numerator * value.denominator == value.numerator * denominator
+}

@@ -2,15 +2,19 @@
 // option is inspected. An option can be passed over for free, and the fallback never expires.
 
 import ./backward {
-  Worth, accepted_prefix, accepted_value, accepted_weight, best_worth, is_as_good, is_less,
-  split_by_acceptance, worth_of_inspecting,
+  Worth, chance_of_accepting, chance_of_reaching, is_equal, is_inspected, accepted_prefix,
+  accepted_value, accepted_weight, best_worth, is_as_good, is_less, split_by_acceptance,
+  worth_of_inspecting,
 }
-import ./forecast { Forecast, Win, is_certain, no_win_no_share, tally }
+import ./forecast {
+  Forecast, Win, divides_evenly, is_certain, no_win_no_share, share_after, spent, tally,
+  undecided_after, unit_of,
+}
 import ./fraction { Fraction }
 import ./option { Option, Outcome }
 import ./search { Action, NothingToChoose, Offer, RecordError, check_uninspected }
 
-part proofs/plan
+part proofs/endings, proofs/plan
 
 pub type ExpiringSearch {
   pub readonly options: List<Option>,
@@ -258,6 +262,11 @@ fn ExpiringSearch.accepted_offer(self) -> Offer? {
 }
 
 fn ExpiringSearch.first_to_come(self) -> Size {
+  claim result <= @options.size
+  claim every at in 0..@options.size {
+    (at >= result) == (@found[at] is none and not @has_expired(at))
+  }
+
   if @latest is some(offer) { offer.option + 1 } else { 0 }
 }
 
@@ -294,10 +303,33 @@ pub fn ExpiringSearch.forecast(self) -> Forecast {
 
   claim if @fallback is none { result.share_of_walking_away() == 0 }
 
+  // Once the advice is to choose, that ending is certain. Until then, each ending has the chance
+  // that following the best plan gives it.
+  spec total = result.total_share()
+  claim if @next_action() is :choose(at) { result.share_of(at) == total }
+  claim if @next_action() is not :choose(_) {
+    every at in 0..@options.size {
+      is_equal(
+        result.share_of(at),
+        total,
+        chance_of_accepting(@options, @first_to_come(), at, @fallback),
+      )
+    }
+  }
+
+  claim if @next_action() is not :choose(_) {
+    is_equal(
+      result.share_of_walking_away(),
+      total,
+      chance_of_reaching(@options, @first_to_come(), @options.size, @fallback),
+    )
+  }
+
   if @accepted_offer() is some(offer) { return tally(@options, @found, [], offer, @fallback) }
 
   var wins = List<Win>()
   for at in @first_to_come()..@options.size {
+    invariant wins.size == @wins_before(at) and @has_wins(wins, at)
     invariant every win in wins { win.option >= @first_to_come() }
     invariant if @fallback is none and at == @options.size and at > @first_to_come() {
       wins.size > 0 and is_certain(wins[wins.size - 1])
@@ -305,13 +337,32 @@ pub fn ExpiringSearch.forecast(self) -> Forecast {
 
     step = @plan[at]
     if step.is_worth_inspecting {
-      wins.push(win_from(at, @options[at], step.lowest_acceptable))
+      win = win_from(at, @options[at], step.lowest_acceptable)
+      proof worth_by_best_bar(
+        win,
+        at,
+        @options[at],
+        step.lowest_acceptable,
+        best_worth(@options, at + 1, @fallback),
+      )
+      wins.push(win)
     }
   }
 
   forecast = tally(@options, @found, wins, none, @fallback)
   prove every at in 0..@first_to_come() { forecast.share_of(at) == 0 } by {
     no_win_no_share(wins, wins.size, forecast.total_share(), at)
+  }
+
+  proof reaching_is_undecided(self, wins, forecast.total_share(), @options.size)
+  prove every at in 0..@options.size {
+    is_equal(
+      forecast.share_of(at),
+      forecast.total_share(),
+      chance_of_accepting(@options, @first_to_come(), at, @fallback),
+    )
+  } by {
+    accepting_is_share(self, wins, forecast.total_share(), at)
   }
 
   forecast
