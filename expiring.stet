@@ -7,8 +7,8 @@ import ./backward {
   worth_of_inspecting,
 }
 import ./forecast {
-  Forecast, Win, divides_evenly, is_certain, no_win_no_share, share_after, spent, tally,
-  undecided_after, unit_of,
+  Forecast, Win, divides_evenly, is_certain, no_win_no_share, payoff_after, share_after, spent,
+  tally, undecided_after, unit_of,
 }
 import ./fraction { Fraction }
 import ./option { Option, Outcome }
@@ -325,6 +325,16 @@ pub fn ExpiringSearch.forecast(self) -> Forecast {
     )
   }
 
+  // The gain is the better of the open offer and going on, less what's been spent.
+  spec scale = result.expected_gain.denominator().value()
+  spec gross = result.expected_gain.numerator().value() + spent(@options, @found) * scale
+  claim if @next_action() is :choose(at) {
+    @found[at] is some(value) and gross == value * scale
+  } else {
+    best_worth(@options, @first_to_come(), @fallback) is some(worth)
+      and is_equal(gross, scale, worth)
+  }
+
   if @accepted_offer() is some(offer) { return tally(@options, @found, [], offer, @fallback) }
 
   var wins = List<Win>()
@@ -354,6 +364,7 @@ pub fn ExpiringSearch.forecast(self) -> Forecast {
     no_win_no_share(wins, wins.size, forecast.total_share(), at)
   }
 
+  proof rest_of_gain(self, wins, forecast.total_share(), @first_to_come())
   proof reaching_is_undecided(self, wins, forecast.total_share(), @options.size)
   prove every at in 0..@options.size {
     is_equal(

@@ -124,3 +124,62 @@ proof fn accepting_is_share(search: ExpiringSearch, wins: [Win], total: Int, at:
     )
   }
 }
+
+// What the wins from some option on add to the gain is what going on from there is worth, times the
+// chance of getting there.
+proof fn rest_of_gain(search: ExpiringSearch, wins: [Win], total: Int, at: Int) {
+  require search.is_tallied(wins, total) and search.first_to_come() <= at <= search.plan.size
+  require search.fallback is not none or undecided_after(wins, wins.size, total) == 0
+  decreases search.plan.size - at
+  claim if best_worth(search.options, at, search.fallback) is some(worth) {
+    is_equal(
+      search.gain_from(wins, total, at),
+      undecided_after(wins, search.wins_before(at), total),
+      worth,
+    )
+  } else {
+    search.gain_from(wins, total, at) == 0
+  }
+
+  if at < search.plan.size {
+    rest_of_gain(search, wins, total, at + 1)
+    going_on = best_worth(search.options, at + 1, search.fallback)
+    if search.plan[at].is_worth_inspecting {
+      index = search.wins_before(at)
+      win = wins[index]
+      unit = unit_of(wins, index, total)
+      prove search.wins_before(at + 1) == index + 1
+      win_is_worth_inspecting(win, at, search.options[at], going_on)
+      prove best_worth(search.options, at, search.fallback) == worth_of_win(win, going_on)
+      prove undecided_after(wins, index, total) == unit * win.out_of.value()
+      prove undecided_after(wins, index + 1, total)
+        == unit * (win.out_of.value() - win.weight.value())
+      prove search.gain_from(wins, total, at)
+        == unit * win.payoff.value() + search.gain_from(wins, total, at + 1)
+      gain_of_win(win, unit, search.gain_from(wins, total, at + 1), going_on)
+    } else {
+      prove search.wins_before(at + 1) == search.wins_before(at)
+      prove best_worth(search.options, at, search.fallback) == going_on
+    }
+  }
+}
+
+spec fn ExpiringSearch.gain_from(self, wins: [Win], total: Int, at: Int) -> Int {
+  payoff_after(wins, wins.size, total)
+    - payoff_after(wins, @wins_before(at), total)
+    + undecided_after(wins, wins.size, total) * (@fallback else 0)
+}
+
+proof fn gain_of_win(win: Win, unit: Int, later_gain: Int, going_on: Worth?) {
+  require if going_on is some(worth) {
+    is_equal(later_gain, unit * (win.out_of.value() - win.weight.value()), worth)
+  } else {
+    later_gain == 0
+  }
+
+  claim is_equal(
+    unit * win.payoff.value() + later_gain,
+    unit * win.out_of.value(),
+    worth_of_win(win, going_on),
+  )
+}

@@ -49,6 +49,13 @@ proof fn worth_by_best_bar(win: Win, at: Int, option: Option, bar: Int?, going_o
   claim worth_of_win(win, going_on) == worth_of_inspecting(option, going_on)
 
   same_rows_accepted(option.outcomes, bar, going_on)
+  win_is_worth_inspecting(win, at, option, going_on)
+}
+
+proof fn win_is_worth_inspecting(win: Win, at: Int, option: Option, going_on: Worth?) {
+  require is_win_over(win, at, option, going_on)
+  claim worth_of_win(win, going_on) == worth_of_inspecting(option, going_on)
+
   if going_on is some(worth) { split_by_acceptance(option.outcomes, worth) }
 }
 
