@@ -54,7 +54,7 @@ pub spec fn worth_of_inspecting(option: Option, going_on: Worth?) -> Worth {
   }
 }
 
-spec fn better_of_each(table: [Outcome], going_on: Worth) -> Int {
+pub spec fn better_of_each(table: [Outcome], going_on: Worth) -> Int {
   table.sum(row => row.weight * max(row.value * going_on.denominator, going_on.numerator))
 }
 
