@@ -9,7 +9,11 @@ pub type Fraction { numerator: Integer, denominator: Integer }
   claim @denominator.value() > 0
 
 Fraction is Equal {
-  fn equals(self, other: Fraction) -> Bool { @compare(other) == 0 }
+  fn equals(self, other: Fraction) -> Bool {
+    claim result == (not @is_below(other) and not other.is_below(self))
+
+    @compare(other) == 0
+  }
 }
 
 // Prints as "7/2", or as "3" if it's whole.
@@ -63,6 +67,12 @@ pub spec fn Fraction.is_reached_by(self, whole: Int) -> Bool {
 }
 
 pub fn Fraction.add(self, other: Fraction) -> Fraction {
+  claim result.numerator.value() * @denominator.value() * other.denominator.value()
+    == (
+      @numerator.value() * other.denominator.value()
+        + other.numerator.value() * @denominator.value()
+    ) * result.denominator.value()
+
   if @denominator == other.denominator {
     return Fraction { numerator: @numerator.add(other.numerator), denominator: copy @denominator }
   }
@@ -75,6 +85,8 @@ pub fn Fraction.add(self, other: Fraction) -> Fraction {
 
 // Returns the same value in lowest terms.
 pub fn Fraction.reduced(self) -> Fraction {
+  claim not result.is_below(self) and not @is_below(result)
+
   common = @numerator.magnitude.gcd(@denominator.magnitude).to_integer()
   Fraction.of(divide_exactly(@numerator, common), divide_exactly(@denominator, common))
 }
