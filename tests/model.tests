@@ -2,7 +2,8 @@
 // nothing of thresholds, and its arithmetic is in plain Ints.
 
 import random
-import stoplooking { Action, ExpiringSearch, Forecast, Fraction, LastingSearch, Option, Outcome }
+import stoplooking { ExpiringSearch, Fraction, LastingSearch, Option, Outcome }
+import ./either { Search }
 
 // The numbers are small so that ties are common.
 type Value = Int where -4 <= it <= 8
@@ -73,29 +74,6 @@ fn worlds(sketches: [Sketch]) -> List<World> {
   }
 
   all
-}
-
-type Search = lasting(LastingSearch) | expiring(ExpiringSearch)
-
-fn Search.next_action(self) -> Action {
-  match self {
-    :lasting(search) => search.next_action()
-    :expiring(search) => search.next_action()
-  }
-}
-
-fn Search.forecast(self) -> Forecast {
-  match self {
-    :lasting(search) => search.forecast()
-    :expiring(search) => search.forecast()
-  }
-}
-
-fn Search.record(edit self, option: Int, value: Int) {
-  match edit self {
-    :lasting(search) => search.record(option, value)
-    :expiring(search) => search.record(option, value)
-  }
 }
 
 data Ending { chosen: Size?, gain: Int }
