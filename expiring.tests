@@ -83,3 +83,11 @@ test "the forecast has the chance of walking away" {
   forecast = ExpiringSearch([die(2), die(0)], 3).forecast()
   expect summary(forecast) == "gain 4, chances 0 2/3, walk away 1/3"
 }
+
+test "an open offer that reaches the fallback is chosen if nothing later is worth inspecting" {
+  value = each(2, 3, 4)
+  var search = ExpiringSearch([die(9), die(9)], 3)
+  expect search.next_action() == :walk_away
+  search.record(0, value)
+  expect search.next_action() == if value >= 3 { :choose(0) } else { :walk_away }
+}
