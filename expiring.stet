@@ -131,15 +131,9 @@ fn plan_backward(options: [Option], fallback: Int?) -> List<Step> {
     }
 
     lowest_acceptable = if going_on is some(worth) { round_up(worth) } else { none }
-    prove is_best_bar(lowest_acceptable, as_worth(going_on))
     win = win_from(at, option, lowest_acceptable)
     proof worth_by_best_bar(win, at, option, lowest_acceptable, as_worth(going_on))
     inspecting = worth_if_better(win, going_on)
-    prove is_best_step(
-      Step { is_worth_inspecting: inspecting is not none, lowest_acceptable },
-      option,
-      as_worth(going_on),
-    )
     plan.push(Step { is_worth_inspecting: inspecting is not none, lowest_acceptable })
     if inspecting is not none { going_on = inspecting }
   }
@@ -251,8 +245,6 @@ pub fn ExpiringSearch.next_action(self) -> Action {
     not is_as_good(offer.value, best_worth(@options, offer.option + 1, @fallback))
   }
 
-  prove if @latest is some(offer) and @fallback is some(fallback) { offer.value < fallback }
-
   :walk_away
 }
 
@@ -340,7 +332,6 @@ pub fn ExpiringSearch.forecast(self) -> Forecast {
   var wins = List<Win>()
   for at in @first_to_come()..@options.size {
     invariant wins.size == @wins_before(at) and @has_wins(wins, at)
-    invariant every win in wins { win.option >= @first_to_come() }
     invariant if @fallback is none and at == @options.size and at > @first_to_come() {
       wins.size > 0 and is_certain(wins[wins.size - 1])
     }

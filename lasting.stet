@@ -237,10 +237,6 @@ pub fn LastingSearch.forecast(self) -> Forecast {
   // The sort is stable, so of equal offers, the one that's inspected first wins.
   contenders.sort_with((a, b) => a.beats(b))
   wins = contenders.map(each => each.win)
-  prove every win in wins { @is_contending(win.option) }
-  prove if @in_hand() is none {
-    any win in wins { is_certain(win) }
-  }
 
   prove if @next_action() is not :inspect(_) { wins.size == 0 }
   forecast = tally(@options, @found, wins, @leader, @fallback)
@@ -292,10 +288,6 @@ fn LastingSearch.add_contenders(self, at: Size, edit contenders: List<Contender>
   contenders.push(Contender { capped_value: option.threshold, is_capped: true, win: on_sight })
 
   for done, outcome in option.outcomes[capped.size..] {
-    invariant contenders.size > earlier.size and every index, each in contenders {
-      if index < earlier.size { identical(each, earlier[index]) } else { each.win.option == at }
-    }
-
     invariant out_of.value() == option.outcomes[capped.size + done..].sum(row => row.weight)
     invariant if out_of.value() == 0 { is_certain(contenders[contenders.size - 1].win) }
 

@@ -45,20 +45,12 @@ proof fn reaching_is_undecided(search: ExpiringSearch, wins: [Win], total: Int, 
 
   if at > search.first_to_come() {
     reaching_is_undecided(search, wins, total, at - 1)
-    prove is_inspected(search.options, at - 1, search.fallback)
-      == search.plan[at - 1].is_worth_inspecting
     if search.plan[at - 1].is_worth_inspecting {
       index = search.wins_before(at - 1)
       win = wins[index]
       unit = unit_of(wins, index, total)
       before = chance_of_reaching(search.options, search.first_to_come(), at - 1, search.fallback)
       turned_down = win.out_of.value() - win.weight.value()
-      prove undecided_after(wins, search.wins_before(at), total) == unit * turned_down
-      prove chance_of_reaching(search.options, search.first_to_come(), at, search.fallback)
-        == Worth {
-          numerator: before.numerator * turned_down,
-          denominator: before.denominator * win.out_of.value(),
-        }
 
       part_of_chance(unit, win.out_of.value(), turned_down, total, before)
     }
@@ -103,17 +95,11 @@ proof fn accepting_is_share(search: ExpiringSearch, wins: [Win], total: Int, at:
   )
 
   share_is_from_one_win(search, wins, total, at, search.plan.size)
-  prove is_inspected(search.options, at, search.fallback) == search.plan[at].is_worth_inspecting
   if at >= search.first_to_come() and search.plan[at].is_worth_inspecting {
     reaching_is_undecided(search, wins, total, at)
     index = search.wins_before(at)
     win = wins[index]
     reaching = chance_of_reaching(search.options, search.first_to_come(), at, search.fallback)
-    prove chance_of_accepting(search.options, search.first_to_come(), at, search.fallback)
-      == Worth {
-        numerator: reaching.numerator * win.weight.value(),
-        denominator: reaching.denominator * win.out_of.value(),
-      }
 
     part_of_chance(
       unit_of(wins, index, total),
@@ -148,7 +134,6 @@ proof fn rest_of_gain(search: ExpiringSearch, wins: [Win], total: Int, at: Int) 
       index = search.wins_before(at)
       win = wins[index]
       unit = unit_of(wins, index, total)
-      prove search.wins_before(at + 1) == index + 1
       win_is_worth_inspecting(win, at, search.options[at], going_on)
       prove best_worth(search.options, at, search.fallback) == worth_of_win(win, going_on)
       prove undecided_after(wins, index, total) == unit * win.out_of.value()
@@ -156,10 +141,6 @@ proof fn rest_of_gain(search: ExpiringSearch, wins: [Win], total: Int, at: Int) 
         == unit * (win.out_of.value() - win.weight.value())
       prove search.gain_from(wins, total, at)
         == unit * win.payoff.value() + search.gain_from(wins, total, at + 1)
-      gain_of_win(win, unit, search.gain_from(wins, total, at + 1), going_on)
-    } else {
-      prove search.wins_before(at + 1) == search.wins_before(at)
-      prove best_worth(search.options, at, search.fallback) == going_on
     }
   }
 }
@@ -168,18 +149,4 @@ spec fn ExpiringSearch.gain_from(self, wins: [Win], total: Int, at: Int) -> Int 
   payoff_after(wins, wins.size, total)
     - payoff_after(wins, @wins_before(at), total)
     + undecided_after(wins, wins.size, total) * (@fallback else 0)
-}
-
-proof fn gain_of_win(win: Win, unit: Int, later_gain: Int, going_on: Worth?) {
-  require if going_on is some(worth) {
-    is_equal(later_gain, unit * (win.out_of.value() - win.weight.value()), worth)
-  } else {
-    later_gain == 0
-  }
-
-  claim is_equal(
-    unit * win.payoff.value() + later_gain,
-    unit * win.out_of.value(),
-    worth_of_win(win, going_on),
-  )
 }

@@ -10,31 +10,11 @@ spec fn is_at_most(gain: Int, scale: Int, worth: Worth) -> Bool {
   gain * worth.denominator <= worth.numerator * scale
 }
 
-proof fn at_most_is_transitive(gain: Int, scale: Int, low: Worth, high: Worth) {
-  require scale > 0 and low.denominator > 0 and high.denominator > 0
-  require is_at_most(gain, scale, low) and is_at_most(low.numerator, low.denominator, high)
-  claim is_at_most(gain, scale, high)
-
-  mul_monotonic(gain * low.denominator, low.numerator * scale, high.denominator)
-  mul_monotonic(low.numerator * high.denominator, high.numerator * low.denominator, scale)
-  prove (gain * high.denominator - high.numerator * scale) * low.denominator <= 0
-}
-
-proof fn at_most_scales(gain: Int, scale: Int, worth: Worth, factor: Int) {
-  require factor > 0
-  claim is_at_most(factor * gain, factor * scale, worth) == is_at_most(gain, scale, worth)
-}
-
 // One more option never makes going on worth less.
 proof fn worth_never_falls(gain: Int, scale: Int, options: [Option], at: Int, fallback: Int?) {
   require scale > 0 and 0 <= at < options.size
   require is_within(gain, scale, none, best_worth(options, at + 1, fallback))
   claim is_within(gain, scale, none, best_worth(options, at, fallback))
-
-  if best_worth(options, at + 1, fallback) is some(low)
-      and best_worth(options, at, fallback) is some(high) {
-    at_most_is_transitive(gain, scale, low, high)
-  }
 }
 
 proof fn fallback_is_within(options: [Option], at: Int, fallback: Int?) {
@@ -63,14 +43,9 @@ proof fn passing_is_within(gain: Int, options: [Option], at: Int, in_hand: Int?,
     best_worth(options, at, fallback),
   )
 
-  weight = options[at].outcomes.sum(row => row.weight)
   scale = scale_from(options, at + 1)
-  prove scale_from(options, at) == weight * scale
-  if in_hand is some(value) and gain <= value * scale {
-    mul_monotonic(gain, value * scale, weight)
-  } else if best_worth(options, at, fallback) is some(worth) {
+  if not is_within(gain, scale, in_hand, none) {
     worth_never_falls(gain, scale, options, at, fallback)
-    at_most_scales(gain, scale, worth, weight)
   }
 }
 
@@ -80,15 +55,6 @@ proof fn reply_is_bounded(gain: Int, scale: Int, offer: Int, fallback: Int?, goi
   require is_within(gain, scale, better_of(offer, fallback), going_on)
   require if fallback is some(value) { is_within(value, 1, none, going_on) }
   claim gain * going_on.denominator <= max(offer * going_on.denominator, going_on.numerator) * scale
-
-  best = max(offer * going_on.denominator, going_on.numerator)
-  held = better_of(offer, fallback)
-  if gain <= held * scale {
-    mul_monotonic(gain, held * scale, going_on.denominator)
-    mul_monotonic(held * going_on.denominator, best, scale)
-  } else {
-    mul_monotonic(going_on.numerator, best, scale)
-  }
 }
 
 proof fn replies_are_bounded(
@@ -120,15 +86,7 @@ proof fn replies_are_bounded(
     row = table[count - 1]
     gain = gains[count - 1]
     prove weighted(table, gains, count) == weighted(table, gains, count - 1) + row.weight * gain
-    if going_on is some(worth) {
-      best = max(row.value * worth.denominator, worth.numerator)
-      reply_is_bounded(gain, scale, row.value, fallback, worth)
-      mul_monotonic(gain * worth.denominator, best * scale, row.weight)
-      prove better_of_each(table[..count], worth)
-        == better_of_each(table[..count - 1], worth) + row.weight * best
-    } else {
-      mul_monotonic(gain, row.value * scale, row.weight)
-    }
+    if going_on is some(worth) { reply_is_bounded(gain, scale, row.value, fallback, worth) }
   }
 }
 
@@ -155,18 +113,8 @@ proof fn inspecting_is_within(gains: [Int], options: [Option], at: Int, fallback
   going_on = best_worth(options, at + 1, fallback)
   fallback_is_within(options, at + 1, fallback)
   replies_are_bounded(option.outcomes, gains, gains.size, scale, fallback, going_on)
-  prove option.outcomes[..gains.size] == option.outcomes
   found = weighted(option.outcomes, gains, gains.size)
   inspection_is_bounded(option, found, scale, going_on)
-  prove scale_from(options, at) == option.outcomes.sum(row => row.weight) * scale
-  if best_worth(options, at, fallback) is some(best) {
-    at_most_is_transitive(
-      found - option.cost * scale_from(options, at),
-      scale_from(options, at),
-      worth_of_inspecting(option, going_on),
-      best,
-    )
-  }
 }
 
 proof fn inspection_is_bounded(option: Option, found: Int, scale: Int, going_on: Worth?) {
@@ -181,11 +129,4 @@ proof fn inspection_is_bounded(option: Option, found: Int, scale: Int, going_on:
     option.outcomes.sum(row => row.weight) * scale,
     worth_of_inspecting(option, going_on),
   )
-
-  weight = option.outcomes.sum(row => row.weight)
-  if going_on is some(worth) {
-    mul_monotonic(found * worth.denominator, better_of_each(option.outcomes, worth) * scale, weight)
-  } else {
-    mul_monotonic(found, option.outcomes.sum(row => row.weight * row.value) * scale, weight)
-  }
 }

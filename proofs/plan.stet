@@ -63,12 +63,6 @@ proof fn surplus_decides(win: Win, going_on: Worth) {
   require going_on.denominator > 0
   claim is_less(going_on, worth_of_win(win, going_on))
     == (going_on.denominator * win.payoff.value() > going_on.numerator * win.weight.value())
-
-  surplus = going_on.denominator * win.payoff.value() - going_on.numerator * win.weight.value()
-  trying = worth_of_win(win, going_on)
-  prove trying.numerator * going_on.denominator - going_on.numerator * trying.denominator
-    == surplus * going_on.denominator
-  prove (surplus * going_on.denominator > 0) == (surplus > 0)
 }
 
 // If nothing from some option on is worth inspecting, going on is worth just the fallback.

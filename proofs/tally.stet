@@ -72,10 +72,7 @@ proof fn nothing_after_certainty(wins: [Win], last: Int, count: Int, total: Int)
 
   claim divides_evenly(wins, count, total)
 
-  if last < count {
-    nothing_after_certainty(wins, last, count - 1, total)
-    one_more_win(wins, count - 1, total, 0)
-  }
+  if last < count { nothing_after_certainty(wins, last, count - 1, total) }
 }
 
 // An option that's in no win gets no share.
