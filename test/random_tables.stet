@@ -103,7 +103,7 @@ fn random_options(count: Size, rows: Size, highest: Size) -> List<Option> {
 fn compare(count: Size, rows: Size, highest: Size) {
   options = random_options(count, rows, highest)
   for fallback in [none, some(0), some(highest / 2)] {
-    forecast = LastingSearch(options, fallback).forecast()
+    forecast = LastingSearch(copy options, fallback).forecast()
     model = follow(options, fallback, highest)
     check("the gain", forecast.expected_gain, model.gain, model.total)
     check("walking away", forecast.chance_of_walking_away(), model.leads[0].share, model.total)
