@@ -53,20 +53,54 @@ memory grow with the square of their number. On the hardest tables that we tried
 lasting forecast took 0.03 s for 1,000 options, and 3 s and 190 MB for 10,000.
 
 ## What's proved
+The proofs cover every input, for calls that return. That no call panics is only tested. They take
+the arithmetic of Stet's `big` package as given.
+
+**Both kinds of search**
 - At an option's threshold, the expected improvement equals the cost exactly. Inspecting is worth
   its cost for every value in hand below the threshold, and for no other.
-- When offers stay available, the search stops exactly when the best value in hand reaches every
-  remaining threshold. Until then it asks for an option with the highest threshold that remains, and
-  at the end it settles for the best that's in hand. This relies on the options being sorted by
-  threshold, which is checked whenever a search is made.
 - No option is inspected twice: it's never advised again, and a second record is refused.
-- An expired option is never chosen or inspected. An offer below the fallback is never chosen, and
-  with no fallback, the advice is never to walk away.
-- The chances of all endings add up to exactly one, and none is negative. This relies on each step's
-  weights being in range and dividing exactly, which is checked in every forecast.
+- The advice is never to choose an offer that's below the fallback or another open offer, nor to walk
+  away from an open offer that's as good as the fallback.
+- With no fallback, the advice is never to walk away, and the chance of that is 0.
+- The chances of all endings add up to exactly one, and none is negative.
+- Fractions are compared and added exactly, and reducing one keeps its value.
+
+**When offers stay available**
+- The search stops exactly when the best value in hand reaches every remaining threshold. Until then
+  it asks for an option with the highest threshold that remains.
+- A forecast gives no chance to an offer that's been beaten, to an option that isn't worth
+  inspecting, or to walking away from an offer that's as good as the fallback.
+- Once the advice is to stop, that ending's chance is 1, and the gain is its value less what's been
+  spent. The proofs stop there: until then, the other chances and the gain are only tested.
+
+**When offers expire**
+- An expired option is never chosen or inspected, and its chance is 0.
+- The plan is the one that working backward gives, as backward.stet defines it. An option is worth
+  inspecting exactly when that beats passing it over, and an offer is acceptable exactly when it's as
+  good as going on.
+- The advice is to choose the open offer if it's acceptable, or else to inspect the first option to
+  come that's worth it, or else to walk away.
+- Each chance and the expected gain are exactly those of following that plan.
+- No strategy can expect more, even one that depends on all that it has seen (strategy.stet).
+
+## What's checked at run time
+The proofs rely on these checks, each of which would panic rather than give a wrong answer.
+- Whenever a lasting search is made, that its options are sorted by threshold.
+- In every forecast, that each step's weights are in range and divide exactly.
+- Whenever a fraction is reduced, that the common factor divides exactly.
 
 ## What's only tested
-That each chance and the expected gain are right, that no other plan gains more, and which expiring
-offers are inspected and accepted. On small searches of both kinds, these are compared with trying
-every plan and every combination of outcomes (tests/model.tests). Adding, reducing and printing
-fractions are only tested too.
+- For a lasting search that hasn't stopped: the chance of each ending that can happen, the expected
+  gain, and that no other plan gains more.
+- Which of two lasting options or offers comes first in a tie, and which error a refusal gives.
+- That a reduced fraction is in lowest terms, printing one, and converting it to a float.
+
+Forecasts are compared with these, for both kinds of search unless it says otherwise:
+
+| Where | On what | Compared with |
+|-|-|-|
+| tests/model.tests | Up to 4 options of 3 rows, with small numbers that often tie | Trying every plan and every combination of outcomes |
+| tests/one_step.tests | Up to 12 options of 7 rows, with numbers from the whole range of an Int | The package's own forecasts after each possible next step |
+| test/known_answers.stet | 1,000 to 3,000 identical options, and tables of 20,000 rows | Exact formulas |
+| test/random_tables.stet | Lasting searches of 2,000 random options, and tables of 20,000 rows | A model that follows the search forward, modulo a large prime |
