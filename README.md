@@ -88,13 +88,16 @@ the arithmetic of Stet's `big` package as given.
 The proofs rely on these checks, each of which would panic rather than give a wrong answer.
 - Whenever a lasting search is made, that its options are sorted by threshold.
 - In every forecast, that each step's weights are in range and divide exactly.
-- Whenever a fraction is reduced, that the common factor divides exactly.
+- Whenever fractions are reduced or brought to one denominator, that the common factor divides
+  exactly.
 
 ## What's only tested
 - For a lasting search that hasn't stopped: the chance of each ending that can happen, the expected
   gain, and that no other plan gains more.
 - Which of two lasting options or offers comes first in a tie, and which error a refusal gives.
 - That a reduced fraction is in lowest terms, printing one, and converting it to a float.
+- That a sum has the least common denominator, and a forecast's is at most the product of the tables'
+  total weights.
 
 Forecasts are compared with these, for both kinds of search unless it says otherwise:
 

@@ -66,6 +66,7 @@ pub spec fn Fraction.is_reached_by(self, whole: Int) -> Bool {
   @numerator.value() <= whole * @denominator.value()
 }
 
+// The sum has the least common denominator, so a running total doesn't get longer with each term.
 pub fn Fraction.add(self, other: Fraction) -> Fraction {
   claim result.numerator.value() * @denominator.value() * other.denominator.value()
     == (
@@ -77,9 +78,11 @@ pub fn Fraction.add(self, other: Fraction) -> Fraction {
     return Fraction { numerator: @numerator.add(other.numerator), denominator: copy @denominator }
   }
 
+  // The ratio of the denominators, in lowest terms, has the factor that each of them lacks.
+  ratio = Fraction.of(copy @denominator, other.denominator).reduced()
   Fraction {
-    numerator: @numerator.mul(other.denominator).add(other.numerator.mul(@denominator)),
-    denominator: @denominator.mul(other.denominator),
+    numerator: @numerator.mul(ratio.denominator).add(other.numerator.mul(ratio.numerator)),
+    denominator: @denominator.mul(ratio.denominator),
   }
 }
 
