@@ -68,7 +68,7 @@ the arithmetic of Stet's `big` package as given.
 
 **When offers stay available**
 - The search stops exactly when the best value in hand reaches every remaining threshold. Until then
-  it asks for an option with the highest threshold that remains.
+  it asks for the option with the highest threshold that remains, or in a tie, the first listed.
 - A forecast gives no chance to an offer that's been beaten, to an option that isn't worth
   inspecting, or to walking away from an offer that's as good as the fallback.
 - Once the advice is to stop, that ending's chance is 1, and the gain is its value less what's been
@@ -86,7 +86,6 @@ the arithmetic of Stet's `big` package as given.
 
 ## What's checked at run time
 The proofs rely on these checks, each of which would panic rather than give a wrong answer.
-- Whenever a lasting search is made, that its options are sorted by threshold.
 - In every forecast, that each step's weights are in range and divide exactly.
 - Whenever fractions are reduced or brought to one denominator, that the common factor divides
   exactly.
@@ -94,7 +93,7 @@ The proofs rely on these checks, each of which would panic rather than give a wr
 ## What's only tested
 - For a lasting search that hasn't stopped: the chance of each ending that can happen, the expected
   gain, and that no other plan gains more.
-- Which of two lasting options or offers comes first in a tie, and which error a refusal gives.
+- Which of two equal lasting offers is chosen, and which error a refusal gives.
 - That a reduced fraction is in lowest terms, printing one, and converting it to a float.
 - That a sum has the least common denominator, and a forecast's is at most the product of the tables'
   total weights.

@@ -56,6 +56,12 @@ pub spec fn Fraction.is_below(self, other: Fraction) -> Bool {
   @numerator.value() * other.denominator.value() < other.numerator.value() * @denominator.value()
 }
 
+// Whether each part fits in 192 bits. Comparing two such fractions is sure to return, which a proof
+// about sorting them needs.
+internal spec fn Fraction.is_short(self) -> Bool {
+  @numerator.magnitude.limbs.size <= 3 and @denominator.magnitude.limbs.size <= 3
+}
+
 pub fn Fraction.is_at_most(self, whole: Int) -> Bool {
   claim result == @is_reached_by(whole)
 

@@ -28,7 +28,8 @@ pub type LastingSearch {
   claim @next == @order.size or @found[@order[@next]] is none
   claim is_leader(@leader, @found, @fallback)
 
-// Whether the order has every option, and no threshold in it is below a later one.
+// Whether the order has every option, no threshold in it is below a later one, and options with
+// equal thresholds are as they were listed.
 spec fn is_threshold_order(order: [Size], options: [Option]) -> Bool {
   (every option in order { option < options.size })
     and (every option in 0..options.size { order.has(option) })
@@ -41,6 +42,8 @@ spec fn is_falling(order: [Size], options: [Option]) -> Bool {
       order[earlier] < options.size
         and order[later] < options.size
         and not options[order[earlier]].threshold.is_below(options[order[later]].threshold)
+        and (order[earlier] < order[later]
+          or options[order[later]].threshold.is_below(options[order[earlier]].threshold))
     }
   }
 }
@@ -86,16 +89,13 @@ fn by_falling_threshold(options: [Option]) -> List<Size> {
   claim is_threshold_order(result, options)
 
   var order = List<Size>.filled_by(options.size, option => option)
+  proof thresholds_are_ordered(options)
+  prove is_strict_weak_order(order, (a, b) => options[b].threshold.is_below(options[a].threshold))
+  prove is_strict_weak_order(
+    order,
+    (a, b) => options[a].threshold.compare(options[b].threshold) > 0,
+  )
   order.sort_with((a, b) => options[a].threshold.compare(options[b].threshold) > 0)
-
-  // The prover can't follow a sort that compares big integers, so its result is checked.
-  for at in 1..order.size {
-    invariant is_falling(order[..min(at, order.size)], options)
-
-    threshold = options[order[at]].threshold
-    if threshold.compare(options[order[at - 1]].threshold) > 0 { panic("the options are sorted") }
-  }
-
   order
 }
 
@@ -140,6 +140,13 @@ pub fn LastingSearch.next_action(self) -> Action {
   claim if result is :inspect(next) {
     every at, option in @options {
       @found[at] is not none or not @options[next].threshold.is_below(option.threshold)
+    }
+  }
+
+  // Of those with that threshold, it's the first that was listed.
+  claim if result is :inspect(next) {
+    every at in 0..next {
+      @found[at] is not none or @options[at].threshold.is_below(@options[next].threshold)
     }
   }
 

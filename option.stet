@@ -33,6 +33,7 @@ pub type Option {
   claim every outcome in @outcomes { outcome.weight > 0 }
   claim @total_weight.value() == @outcomes.sum(row => row.weight)
   claim is_threshold(@threshold, @cost, @outcomes)
+  claim @threshold.is_short()
   claim every in_hand: Int {
     @threshold.is_reached_by(in_hand) == not is_worth_inspecting(@cost, @outcomes, in_hand)
   }
@@ -121,8 +122,12 @@ fn find_threshold(outcomes: [Outcome], cost: Int) -> Fraction {
   proved require cost >= 0 and outcomes.size > 0 and is_descending(outcomes)
   proved require every outcome in outcomes { outcome.weight > 0 }
   claim is_threshold(result, cost, outcomes)
+  claim result.is_short()
 
   spec weighted_cost = outcomes.sum(row => row.weight) * cost
+  proof weight_is_bounded(outcomes)
+  prove 0 <= outcomes.sum(row => row.weight) <= (1 << 119)
+  prove 0 <= weighted_cost <= (1 << 182)
   var weight = Integer.from_int(0), payoff = weight_of(outcomes).mul_int(-cost), count = 0
   while count < outcomes.size and weight.mul_int(outcomes[count].value).compare(payoff) >= 0 {
     invariant weight.value() == outcomes[..count].sum(row => row.weight)
@@ -133,12 +138,17 @@ fn find_threshold(outcomes: [Outcome], cost: Int) -> Fraction {
       weight.value() > 0 and outcomes[count - 1].value * weight.value() >= payoff.value()
     }
 
+    invariant weight.value() <= count * (1 << 63)
+    invariant -(1 << 182) - count * (1 << 126) <= payoff.value() <= count * (1 << 126)
+
     weight = weight.add_int(outcomes[count].weight)
     payoff = payoff.add(outcomes[count].weighted_value())
     count += 1
   }
 
   proof improvement_of_prefix(outcomes, count, payoff.value(), weight.value())
+  proof fits_three_limbs(payoff)
+  proof fits_three_limbs(weight)
   Fraction.of(payoff, weight)
 }
 

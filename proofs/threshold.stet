@@ -72,3 +72,22 @@ proof fn threshold_decides(threshold: Fraction, cost: Int, table: [Outcome], in_
   improvement_scales(table, in_hand, denominator)
   improvement_falls(table, min(scaled, numerator), max(scaled, numerator), denominator)
 }
+
+proof fn fits_three_limbs(number: Integer) {
+  require -(1 << 192) < number.value() < (1 << 192)
+  claim number.magnitude.limbs.size <= 3
+
+  limbs = number.magnitude.limbs
+  if limbs.size > 3 {
+    top = limbs.size - 1
+    big.value_split_at_limb(limbs, top)
+    big.place_value_of_sum(6, 2 * top - 6)
+    prove big.place_value(6) == (1 << 192) by { unfold big.place_value(6) 7 }
+  }
+}
+
+proof fn weight_is_bounded(table: [Outcome]) {
+  claim table.sum(row => row.weight) <= table.size * (1 << 63)
+
+  if table.size > 0 { weight_is_bounded(table[..table.size - 1]) }
+}
