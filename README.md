@@ -60,6 +60,7 @@ the arithmetic of Stet's `big` package as given.
 - At an option's threshold, the expected improvement equals the cost exactly. Inspecting is worth
   its cost for every value in hand below the threshold, and for no other.
 - No option is inspected twice: it's never advised again, and a second record is refused.
+- A table or a record is only refused for the reason that its error gives.
 - The advice is never to choose an offer that's below the fallback or another open offer, nor to walk
   away from an open offer that's as good as the fallback.
 - With no fallback, the advice is never to walk away, and the chance of that is 0.
@@ -69,6 +70,7 @@ the arithmetic of Stet's `big` package as given.
 **When offers stay available**
 - The search stops exactly when the best value in hand reaches every remaining threshold. Until then
   it asks for the option with the highest threshold that remains, or in a tie, the first listed.
+- Of equal offers, the one that was recorded first is chosen.
 - A forecast gives no chance to an offer that's been beaten, to an option that isn't worth
   inspecting, or to walking away from an offer that's as good as the fallback.
 - Once the advice is to stop, that ending's chance is 1, and the gain is its value less what's been
@@ -93,7 +95,6 @@ The proofs rely on these checks, each of which would panic rather than give a wr
 ## What's only tested
 - For a lasting search that hasn't stopped: the chance of each ending that can happen, the expected
   gain, and that no other plan gains more.
-- Which of two equal lasting offers is chosen, and which error a refusal gives.
 - That a reduced fraction is in lowest terms, printing one, and converting it to a float.
 - That a sum has the least common denominator, and a forecast's is at most the product of the tables'
   total weights.

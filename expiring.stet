@@ -277,6 +277,13 @@ pub fn ExpiringSearch.record(edit self, option: Int, value: Int) fails RecordErr
 
   claim identical(@options, old @options) and @fallback == old @fallback
 
+  // A refusal gives the true reason.
+  claim if fails :no_such_option(at) { at == option and not 0 <= at < @options.size }
+  claim if fails :already_inspected(at) { at == option and @found.get(at) is some(some(_)) }
+  claim if fails :expired(at) {
+    at == option and @found.get(at) is some(none) and @has_expired(at)
+  }
+
   check_uninspected(@found, option)
   if @has_expired(option) { fail RecordError.expired(option) }
 

@@ -155,6 +155,7 @@ pub fn LastingSearch.next_action(self) -> Action {
     at < @options.size and @found[at] is not none and @found[at] == @in_hand()
   }
 
+  claim if result is :choose(at) { @leader is some(leader) and leader.option == at }
   claim if result is :walk_away { @fallback is not none and @fallback == @in_hand() }
 
   // It doesn't walk away from an offer that's as good as the fallback.
@@ -187,6 +188,14 @@ pub fn LastingSearch.record(edit self, option: Int, value: Int) fails RecordErro
   }
 
   claim identical(@options, old @options) and @fallback == old @fallback
+
+  // A refusal gives the true reason.
+  claim if fails :no_such_option(at) { at == option and not 0 <= at < @options.size }
+  claim if fails :already_inspected(at) { at == option and @found.get(at) is some(some(_)) }
+  claim never fails :expired(_)
+
+  // Of equal offers, the one that was recorded first stays in the lead.
+  claim if old @leader is some(leader) and value <= leader.value { @leader == old @leader }
 
   check_uninspected(@found, option)
 

@@ -70,6 +70,11 @@ pub fn Option.new(cost: Int, table: [Outcome]) -> Option fails OptionError {
 
   claim if succeeds { is_threshold(result.threshold, cost, table) }
 
+  // A refusal gives a true reason.
+  claim if fails :negative_cost { cost < 0 }
+  claim if fails :negative_weight(at) { at < table.size and table[at].weight < 0 }
+  claim if fails :no_possible_value { table.all(row => row.weight == 0) }
+
   if cost < 0 { fail :negative_cost }
   if table.find_where(row => row.weight < 0) is some(at) { fail :negative_weight(at) }
 
