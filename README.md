@@ -53,13 +53,14 @@ memory grow with the square of their number. On the hardest tables that we tried
 lasting forecast took 0.03 s for 1,000 options, and 3 s and 190 MB for 10,000.
 
 ## What's proved
-The proofs cover every input, for calls that return. That no call panics is only tested. They take
-the arithmetic of Stet's `big` package as given.
+The proofs cover every input, for calls that return. They take the arithmetic of Stet's `big` package
+as given.
 
 **Both kinds of search**
 - At an option's threshold, the expected improvement equals the cost exactly. Inspecting is worth
   its cost for every value in hand below the threshold, and for no other.
 - No option is inspected twice: it's never advised again, and a second record is refused.
+- Making an option, asking for advice and recording a value never panic.
 - A table or a record is only refused for the reason that its error gives.
 - The advice is never to choose an offer that's below the fallback or another open offer, nor to walk
   away from an open offer that's as good as the fallback.
@@ -95,6 +96,7 @@ The proofs rely on these checks, each of which would panic rather than give a wr
 ## What's only tested
 - For a lasting search that hasn't stopped: the chance of each ending that can happen, the expected
   gain, and that no other plan gains more.
+- That making a search, forecasting and working with fractions don't panic.
 - That a reduced fraction is in lowest terms, printing one, and converting it to a float.
 - That a sum has the least common denominator, and a forecast's is at most the product of the tables'
   total weights.

@@ -198,6 +198,7 @@ pub fn ExpiringSearch.has_expired(self, option: Int) -> Bool {
 }
 
 pub fn ExpiringSearch.next_action(self) -> Action {
+  claim never panics
   claim if result is :inspect(at) {
     at < @options.size and @found[at] is none and not @has_expired(at)
   }
@@ -265,6 +266,7 @@ fn ExpiringSearch.first_to_come(self) -> Size {
 // Records what an inspection found, which makes every earlier option expire. The option needn't be
 // the one that was advised, and the value needn't be in its table.
 pub fn ExpiringSearch.record(edit self, option: Int, value: Int) fails RecordError {
+  claim never panics
   claim succeeds
     == (0 <= option < @options.size
       and (old @found)[option] is none

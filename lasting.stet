@@ -119,6 +119,8 @@ fn LastingSearch.would_lead(self, value: Int) -> Bool {
 }
 
 pub fn LastingSearch.next_action(self) -> Action {
+  claim never panics
+
   // It stops exactly when the best value in hand reaches every remaining threshold.
   claim (result is not :inspect(_)) == every at, option in @options {
     @found[at] is not none or (@in_hand() is some(best) and option.threshold.is_reached_by(best))
@@ -180,6 +182,7 @@ fn LastingSearch.is_pointless(self, option: Size) -> Bool {
 // Records what an inspection found. The option needn't be the one that was advised, and the value
 // needn't be in its table.
 pub fn LastingSearch.record(edit self, option: Int, value: Int) fails RecordError {
+  claim never panics
   claim succeeds == (0 <= option < @options.size and (old @found)[option] is none)
   claim if succeeds {
     @found == (old @found).with_item_at(option, some(value))

@@ -62,6 +62,7 @@ pub spec fn is_threshold(threshold: Fraction, cost: Int, table: [Outcome]) -> Bo
 // Values and the cost are in one unit, such as cents, and a higher value is better. The rows may be
 // in any order, and may repeat a value.
 pub fn Option.new(cost: Int, table: [Outcome]) -> Option fails OptionError {
+  claim never panics
   claim fails == (cost < 0 or table.any(row => row.weight < 0) or table.all(row => row.weight == 0))
   claim if succeeds { result.cost == cost }
   claim if succeeds {
