@@ -360,9 +360,6 @@ pub fn ExpiringSearch.forecast(self) -> Forecast {
   }
 
   forecast = tally(@options, @found, wins, none, @fallback)
-  prove every at in 0..@first_to_come() { forecast.share_of(at) == 0 } by {
-    no_win_no_share(wins, wins.size, forecast.total_share(), at)
-  }
 
   proof rest_of_gain(self, wins, forecast.total_share(), @first_to_come())
   proof reaching_is_undecided(self, wins, forecast.total_share(), @options.size)

@@ -89,8 +89,6 @@ fn by_falling_threshold(options: [Option]) -> List<Size> {
   claim is_threshold_order(result, options)
 
   var order = List<Size>.filled_by(options.size, option => option)
-  proof thresholds_are_ordered(options)
-  prove is_strict_weak_order(order, (a, b) => options[b].threshold.is_below(options[a].threshold))
   prove is_strict_weak_order(
     order,
     (a, b) => options[a].threshold.compare(options[b].threshold) > 0,

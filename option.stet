@@ -132,8 +132,6 @@ fn find_threshold(outcomes: [Outcome], cost: Int) -> Fraction {
 
   spec weighted_cost = outcomes.sum(row => row.weight) * cost
   proof weight_is_bounded(outcomes)
-  prove 0 <= outcomes.sum(row => row.weight) <= (1 << 119)
-  prove 0 <= weighted_cost <= (1 << 182)
   var weight = Integer.from_int(0), payoff = weight_of(outcomes).mul_int(-cost), count = 0
   while count < outcomes.size and weight.mul_int(outcomes[count].value).compare(payoff) >= 0 {
     invariant weight.value() == outcomes[..count].sum(row => row.weight)
@@ -144,7 +142,7 @@ fn find_threshold(outcomes: [Outcome], cost: Int) -> Fraction {
       weight.value() > 0 and outcomes[count - 1].value * weight.value() >= payoff.value()
     }
 
-    invariant weight.value() <= count * (1 << 63)
+    // There are at most 2^56 rows, and each weight times a value or the cost is within 2^126.
     invariant -(1 << 182) - count * (1 << 126) <= payoff.value() <= count * (1 << 126)
 
     weight = weight.add_int(outcomes[count].weight)

@@ -1,5 +1,4 @@
-// Thresholds can be sorted, and whatever reaches one reaches every lower one. Both take some
-// algebra to see.
+// Whatever reaches a threshold reaches every lower one, which takes some algebra to see.
 
 part of lasting
 
@@ -16,23 +15,5 @@ proof fn lower_thresholds_are_reached(options: [Option], highest: Fraction, in_h
     }
   } by {
     lower_is_reached(option.threshold, highest, in_hand)
-  }
-}
-
-proof fn fractions_are_ordered(low: Fraction, other: Fraction, high: Fraction) {
-  claim if low.is_below(high) { low.is_below(other) or other.is_below(high) }
-}
-
-proof fn thresholds_are_ordered(options: [Option]) {
-  claim every low in options {
-    every other in options {
-      every high in options {
-        if low.threshold.is_below(high.threshold) {
-          low.threshold.is_below(other.threshold) or other.threshold.is_below(high.threshold)
-        }
-      }
-    }
-  } by {
-    fractions_are_ordered(low.threshold, other.threshold, high.threshold)
   }
 }

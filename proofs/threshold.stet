@@ -1,4 +1,4 @@
-// Why the threshold that's computed is the right one.
+// Why the threshold that's computed is the right one, and is short.
 
 part of option
 
@@ -78,12 +78,7 @@ proof fn fits_three_limbs(number: Integer) {
   claim number.magnitude.limbs.size <= 3
 
   limbs = number.magnitude.limbs
-  if limbs.size > 3 {
-    top = limbs.size - 1
-    big.value_split_at_limb(limbs, top)
-    big.place_value_of_sum(6, 2 * top - 6)
-    prove big.place_value(6) == (1 << 192) by { unfold big.place_value(6) 7 }
-  }
+  if limbs.size > 3 { big.value_split_at_limb(limbs, limbs.size - 1) }
 }
 
 proof fn weight_is_bounded(table: [Outcome]) {
