@@ -21,11 +21,10 @@
 
 ## Other rules
 - An inspection that would only break even isn't advised.
-- Of lasting options with equal thresholds, the one that's listed first is inspected first.
-- Of equal lasting offers, the one that was recorded first is chosen.
-- An offer that equals the fallback is chosen, and so is an expiring one that's exactly as good as
-  going on.
+- An offer wins a tie with the fallback, and an expiring one wins a tie with going on.
 - A row whose weight is 0 is ignored, and rows may repeat a value. A negative cost or weight is
   refused, and so is a table with no weight at all.
 - A search with no options walks away, and is refused if it has no fallback.
 - Choosing doesn't close a search. More inspections can be recorded after the advice to stop.
+- Asking for the chance of an option that doesn't exist panics, and so does making a fraction whose
+  denominator isn't positive.

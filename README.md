@@ -48,9 +48,16 @@ demo/main.stet has an example of each kind of search.
 Thresholds, gains and chances are `Fraction`s, which print as `4/5` and have `==`, `compare`, `add`,
 `to_fixed(places)` and `to_float()`.
 
-There's no limit on size, but exact chances grow longer with each option, so a forecast's time and
-memory grow with the square of their number. On the hardest tables that we tried, of 20 rows each, a
-lasting forecast took 0.03 s for 1,000 options, and 3 s and 190 MB for 10,000.
+There's no limit on size, but each option makes the exact numbers longer, by the digits of its total
+weight. So a forecast's time and memory grow with the square of the number of options, as does the
+time to make an expiring search. These are for the hardest tables that we tried, of 20 rows each:
+
+| Job | 1,000 options | 10,000 options |
+|-|-|-|
+| A lasting forecast, with weights up to 100 | 0.03 s | 3 s and 190 MB |
+| Printing all of its chances as fractions | 0.1 s | 1 minute |
+| Printing them with `to_fixed(4)` | 0.001 s | 0.03 s |
+| A lasting forecast, with 19-digit weights | 0.3 s | 30 s and 860 MB |
 
 ## What's proved
 The proofs cover every input, for calls that return. They take the arithmetic of Stet's `big` package
@@ -61,7 +68,7 @@ as given.
   its cost for every value in hand below the threshold, and for no other.
 - No option is inspected twice: it's never advised again, and a second record is refused.
 - Making an option, asking for advice and recording a value never panic.
-- A table or a record is only refused for the reason that its error gives.
+- When an option or a record is refused, the reason that's given is true.
 - The advice is never to choose an offer that's below the fallback or another open offer, nor to walk
   away from an open offer that's as good as the fallback.
 - With no fallback, the advice is never to walk away, and the chance of that is 0.
@@ -89,6 +96,7 @@ as given.
 
 ## What's checked at run time
 The proofs rely on these checks, each of which would panic rather than give a wrong answer.
+- Whenever an expiring search is made, that going on is never worth more than the highest Int.
 - In every forecast, that each step's weights are in range and divide exactly.
 - Whenever fractions are reduced or brought to one denominator, that the common factor divides
   exactly.
