@@ -7,8 +7,8 @@ import ./backward {
   worth_of_inspecting,
 }
 import ./forecast {
-  Forecast, Win, divides_evenly, is_certain, no_win_no_share, payoff_after, share_after, spent,
-  tally, undecided_after, unit_of,
+  Forecast, Win, divides_evenly, is_certain, payoff_after, share_after, spent, tally,
+  undecided_after, unit_of,
 }
 import ./fraction { Fraction }
 import ./option { Option, Outcome }
