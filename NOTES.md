@@ -1,30 +1,43 @@
 # Notes
 
 ## Open questions
-- **Can one search mix offers that stay available with offers that expire?** SPEC.md describes each
-  kind alone, and thresholds don't give the best plan for a mix. So a search is of one kind.
-- **When does an offer expire?** SPEC.md gives only an order. Here an offer expires as soon as a
-  later one is inspected, and one can be passed over for free without inspecting it.
-- **Is it possible to choose nothing?** SPEC.md doesn't say. Here the caller gives a fallback, which
-  is what walking away is worth, or gives none, and then something has to be chosen.
+None.
 
 ## Rules that must always hold
 1. An option's threshold is the value in hand that makes inspecting it pointless: from there up,
    and only from there up, what I can expect to gain by looking doesn't exceed what it costs.
-2. When earlier options stay available, I'm told to stop exactly when the best value in hand
-   reaches every remaining threshold.
+2. When earlier options stay available, I'm told to settle for an inspected offer or the fallback
+   exactly when the best of those reaches every remaining threshold, and every remaining marked
+   option's average.
 3. No option is inspected twice.
 4. An expired offer is never chosen.
 5. The chances of all endings add up to exactly one.
 6. Following the advice gains what the forecast says on average, and no other plan gains more.
-7. I'm never told to settle for less than something else that I could still have for free.
+7. I'm never told to settle for less than something else that I could still have for free, which
+   includes the average of an option that I could take unseen.
+8. I'm only told to take an option unseen if I marked it, and it's neither inspected nor expired.
+   Any other has no chance of being taken unseen.
 
 ## Other rules
+- A search is of one kind: all of its offers stay available, or all of them expire.
+- An offer expires when a later one is inspected, and passing one over is free.
+- Walking away needs a fallback. With none, something has to be chosen.
+- Forecasts are exact, at any size.
+- Taking a marked option unseen costs nothing, is worth its table's average, and is an ending. Once
+  it's inspected, only the recorded value counts. A mark changes neither the threshold nor what may
+  be recorded.
+- A lasting search with any marked option is refused if it has more than 12 options.
+- Of equally good actions, a lasting search prefers an inspected offer, then walking away, then
+  taking one unseen (the first listed), then inspecting (the highest threshold, then the first
+  listed).
+- Of equally good steps, an expiring plan prefers to pass an option over, then to take it unseen,
+  then to inspect it.
 - An inspection that would only break even isn't advised.
 - An offer wins a tie with the fallback, and an expiring one wins a tie with going on.
 - A row whose weight is 0 is ignored, and rows may repeat a value. A negative cost or weight is
   refused, and so is a table with no weight at all.
 - A search with no options walks away, and is refused if it has no fallback.
-- Choosing doesn't close a search. More inspections can be recorded after the advice to stop.
-- Asking for the chance of an option that doesn't exist panics, and so does making a fraction whose
-  denominator isn't positive.
+- Choosing, or taking an option unseen, doesn't close a search. More inspections can be recorded
+  after the advice to stop.
+- Asking for either chance of an option that doesn't exist panics, and so does making a fraction
+  whose denominator isn't positive.
