@@ -28,6 +28,8 @@ pub type Option {
   pub readonly total_weight: Integer,
   // The least value in hand that makes inspecting this option pointless.
   pub readonly threshold: Fraction,
+  // Whether it's marked as one that may be taken without an inspection.
+  pub readonly can_take_unseen: Bool,
 }
   claim @cost >= 0 and @outcomes.size > 0 and is_descending(@outcomes)
   claim every outcome in @outcomes { outcome.weight > 0 }
@@ -61,10 +63,14 @@ pub spec fn is_threshold(threshold: Fraction, cost: Int, table: [Outcome]) -> Bo
 
 // Values and the cost are in one unit, such as cents, and a higher value is better. The rows may be
 // in any order, and may repeat a value.
-pub fn Option.new(cost: Int, table: [Outcome]) -> Option fails OptionError {
+pub fn Option.new(cost: Int, table: [Outcome], can_take_unseen: Bool = false) -> Option
+    fails OptionError {
   claim never panics
   claim fails == (cost < 0 or table.any(row => row.weight < 0) or table.all(row => row.weight == 0))
-  claim if succeeds { result.cost == cost }
+  claim if succeeds {
+    result.cost == cost and result.can_take_unseen == can_take_unseen
+  }
+
   claim if succeeds {
     is_permutation(result.outcomes, table.filter(row => row.weight > 0))
   }
@@ -97,7 +103,18 @@ pub fn Option.new(cost: Int, table: [Outcome]) -> Option fails OptionError {
     threshold_decides(threshold, cost, outcomes, in_hand)
   }
 
-  Option { cost, outcomes, total_weight, threshold }
+  Option { cost, outcomes, total_weight, threshold, can_take_unseen }
+}
+
+// Returns the table's average, which is what it's worth to take the option unseen.
+pub fn Option.average(self) -> Fraction {
+  claim result.numerator().value() == @outcomes.sum(row => row.weight * row.value)
+  claim result.denominator().value() == @outcomes.sum(row => row.weight)
+
+  var total = Integer.from_int(0)
+  for outcome in @outcomes { total = total.add(outcome.weighted_value()) }
+
+  Fraction.of(total, @total_weight)
 }
 
 // Whether inspecting this option isn't worth its cost to someone who has this value in hand.

@@ -44,3 +44,20 @@ test "inspecting is pointless from the threshold up" (cost: u8, rows: List<(i8, 
     expect option.is_pointless(in_hand) == (improvement <= cost * total)
   }
 }
+
+test "every option has an exact average, and a mark doesn't change its threshold" {
+  can_take_unseen = each(false, true)
+  option = Option(15, table_of([(100, 1), (55, 1), (999, 0)]), can_take_unseen)
+  expect option.can_take_unseen == can_take_unseen
+  expect "{option.threshold} and {option.average()}" == "70 and 155/2"
+}
+
+test "an option is unmarked unless its caller marks it" {
+  expect not Option(1, table_of([(5, 1)])).can_take_unseen
+}
+
+test "an average is weighted, and doesn't overflow" {
+  most = Int.max_value()
+  expect Option(0, table_of([(240, 1), (0, 4)])).average() == Fraction(48)
+  expect Option(0, table_of([(most, most), (Int.min_value(), most)])).average() == Fraction(-1, 2)
+}
