@@ -64,8 +64,10 @@ spec fn is_best_bar(lowest_acceptable: Int?, going_on: Worth?) -> Bool {
   }
 }
 
+// At most one of the two flags is set. If neither is, the option is passed over.
 pub data Step {
   is_worth_inspecting: Bool,
+  is_taken_unseen: Bool = false,
   // The least offer that's as good as going on. It's none if every offer is.
   lowest_acceptable: Int?,
 }
@@ -134,12 +136,26 @@ fn plan_backward(options: [Option], fallback: Int?) -> List<Step> {
     win = win_from(at, option, lowest_acceptable)
     proof worth_by_best_bar(win, at, option, lowest_acceptable, as_worth(going_on))
     inspecting = worth_if_better(win, going_on)
-    plan.push(Step { is_worth_inspecting: inspecting is not none, lowest_acceptable })
-    if inspecting is not none { going_on = inspecting }
+    beats_passing = inspecting is not none
+    if beats_passing { going_on = inspecting }
+
+    // Taking it unseen loses a tie with passing it over, and wins one with inspecting it.
+    is_taken_unseen = is_better_unseen(option, going_on, wins_tie: beats_passing)
+    if is_taken_unseen { going_on = option.average() }
+
+    is_worth_inspecting = beats_passing and not is_taken_unseen
+    plan.push(Step { is_worth_inspecting, is_taken_unseen, lowest_acceptable })
   }
 
   plan.reverse()
   plan
+}
+
+fn is_better_unseen(option: Option, otherwise: Fraction?, wins_tie: Bool) -> Bool {
+  if not option.can_take_unseen { return false }
+  worth = otherwise else return true
+  order = option.average().compare(worth)
+  order > 0 or (order == 0 and wins_tie)
 }
 
 fn win_from(at: Size, option: Option, lowest_acceptable: Int?) -> Win {
@@ -239,6 +255,7 @@ pub fn ExpiringSearch.next_action(self) -> Action {
   if @accepted_offer() is some(offer) { return :choose(offer.option) }
   for option in @first_to_come()..@options.size {
     if @plan[option].is_worth_inspecting { return :inspect(option) }
+    if @plan[option].is_taken_unseen { return :take_unseen(option) }
   }
 
   proof passing_keeps_worth(self, @first_to_come())
@@ -356,6 +373,8 @@ pub fn ExpiringSearch.forecast(self) -> Forecast {
         best_worth(@options, at + 1, @fallback),
       )
       wins.push(win)
+    } else if step.is_taken_unseen {
+      wins.push(Win.unseen(at, @options[at]))
     }
   }
 

@@ -1,4 +1,4 @@
-import ./helpers { option_of, summary }
+import ./helpers { marked, option_of, summary, unmarked }
 
 fn die(cost: Int) -> Option {
   option_of(cost, [(1, 1), (2, 1), (3, 1), (4, 1), (5, 1), (6, 1)])
@@ -90,4 +90,72 @@ test "an open offer that reaches the fallback is chosen if nothing later is wort
   expect search.next_action() == :walk_away
   search.record(0, value)
   expect search.next_action() == if value >= 3 { :choose(0) } else { :walk_away }
+}
+
+test "a marked option is taken unseen, until it has been inspected" {
+  var search = ExpiringSearch([marked(15, [100, 55])], 0)
+  expect search.next_action() == :take_unseen(0)
+  expect summary(search.forecast()) == "gain 155/2, chances 1 (1 unseen), walk away 0"
+  search.record(0, 55)
+  expect search.next_action() == :choose(0)
+  expect summary(search.forecast()) == "gain 40, chances 1, walk away 0"
+
+  plain = ExpiringSearch([unmarked(15, [100, 55])], 0)
+  expect plain.next_action() == :inspect(0)
+  expect summary(plain.forecast()) == "gain 125/2, chances 1, walk away 0"
+}
+
+test "passing an option over wins a tie with taking it unseen" {
+  twins = List.filled(2, marked(30, [40, 80]))
+  tied = ExpiringSearch(twins, 60)
+  expect tied.next_action() == :walk_away
+  expect summary(tied.forecast()) == "gain 60, chances 0 0, walk away 1"
+
+  search = ExpiringSearch(twins, 59)
+  expect search.plan[0] == Step { is_worth_inspecting: false, lowest_acceptable: 60 }
+  expect search.next_action() == :take_unseen(1)
+  expect summary(search.forecast()) == "gain 60, chances 0 1 (1 unseen), walk away 0"
+}
+
+test "taking an option unseen wins a tie with inspecting it" {
+  tied = ExpiringSearch([marked(10, [0, 100])], 20)
+  expect tied.next_action() == :take_unseen(0) and not tied.plan[0].is_worth_inspecting
+  expect summary(tied.forecast()) == "gain 50, chances 1 (1 unseen), walk away 0"
+
+  cheaper = ExpiringSearch([marked(9, [0, 100])], 20)
+  expect cheaper.next_action() == :inspect(0)
+  expect summary(cheaper.forecast()) == "gain 51, chances 1/2, walk away 1/2"
+}
+
+fn look_then_leap() -> ExpiringSearch {
+  ExpiringSearch([unmarked(5, [20, 100]), marked(10, [40, 81])], 0)
+}
+
+test "the lowest acceptable offer allows for taking a later option unseen" {
+  search = look_then_leap()
+  expect search.plan == [
+    Step { is_worth_inspecting: true, lowest_acceptable: 61 },
+    Step { is_worth_inspecting: false, is_taken_unseen: true, lowest_acceptable: 0 },
+  ]
+  expect summary(search.forecast()) == "gain 301/4, chances 1/2 1/2 (1/2 unseen), walk away 0"
+
+  var low = look_then_leap(), high = look_then_leap()
+  low.record(0, 60)
+  expect low.next_action() == :take_unseen(1) and low.forecast().expected_gain == Fraction(111, 2)
+  high.record(0, 61)
+  expect high.next_action() == :choose(0) and high.forecast().expected_gain == Fraction(56)
+}
+
+test "an expired option isn't taken unseen" {
+  var search = ExpiringSearch([marked(10, [80, 100]), unmarked(5, [0, 60])], 10)
+  expect search.next_action() == :take_unseen(0)
+  expect summary(search.forecast()) == "gain 90, chances 1 (1 unseen) 0, walk away 0"
+  search.record(1, 0)
+  expect search.next_action() == :walk_away
+  expect summary(search.forecast()) == "gain 5, chances 0 0, walk away 1"
+}
+
+test "there's no limit on the number of marked options" {
+  search = ExpiringSearch(List.filled(13, marked(0, [0, 1])), none)
+  expect search.next_action() == :inspect(0) and search.plan[12].is_taken_unseen
 }

@@ -13,6 +13,8 @@ pub type Forecast {
   // That includes the inspections that have been recorded already.
   pub readonly expected_gain: Fraction,
   shares: List<Integer>,
+  // The part of each option's share in which it's taken unseen.
+  unseen_shares: List<Integer>,
   walk_away_share: Integer,
   total: Integer,
 }
@@ -34,12 +36,20 @@ pub spec fn spent(options: [Option], found: [Int?]) -> Int {
     .sum(at => if found[at] is none { 0 } else { options[at].cost })
 }
 
-// Returns the chance that the search ends by choosing this option.
+// Returns the chance that the search ends with this option, whether or not it was inspected.
 pub fn Forecast.chance_of(self, option: Size) -> Fraction {
   require option < @option_count()
   claim result.numerator() == @shares[option] and result.denominator() == @total
 
   Fraction.of(@shares[option], @total)
+}
+
+// Returns the part of `chance_of(option)` in which the option is taken unseen.
+pub fn Forecast.chance_of_taking_unseen(self, option: Size) -> Fraction {
+  require option < @option_count()
+  claim result.numerator() == @unseen_shares[option] and result.denominator() == @total
+
+  Fraction.of(@unseen_shares[option], @total)
 }
 
 pub fn Forecast.chance_of_walking_away(self) -> Fraction {
@@ -60,6 +70,7 @@ internal data Win {
   out_of: Integer,
   // What it adds to the expected gain, times its weight.
   payoff: Integer,
+  is_unseen: Bool = false,
 } where weight.sign() >= 0 and weight.compare(out_of) <= 0 and out_of.sign() > 0
 
 // Returns the Win in which an option is inspected and chosen on the spot, as it is for the given
@@ -73,6 +84,13 @@ internal fn Win.on_sight(at: Size, option: Option, accepted: [Outcome]) -> Win {
   var payoff = option.total_weight.mul_int(-option.cost)
   for outcome in accepted { payoff = payoff.add(outcome.weighted_value()) }
   Win { option: at, weight: weight_of(accepted), out_of: option.total_weight, payoff }
+}
+
+// Returns the Win in which an option is taken unseen, whatever its value is.
+internal fn Win.unseen(at: Size, option: Option) -> Win {
+  average = option.average()
+  weight = average.denominator()
+  Win { option: at, weight, out_of: weight, payoff: average.numerator(), is_unseen: true }
 }
 
 // Adds up the wins. If none of them comes true, the search ends with the offer that's held, or else
@@ -107,6 +125,7 @@ internal fn tally(
   possible = up_to_certainty(wins)
   total = common_denominator(options.size, possible)
   var shares = List.filled(options.size, Integer.from_int(0))
+  var unseen_shares = List.filled(options.size, Integer.from_int(0))
   var gain = cost_so_far(options, found).mul(total).neg(), undecided = copy total
   for at, win in possible {
     invariant undecided.value() == undecided_after(wins, at, total.value())
@@ -127,6 +146,10 @@ internal fn tally(
     proof one_more_win(wins, at, total.value(), others.value())
     share = others.mul(win.weight)
     shares[win.option] = shares[win.option].add(share)
+    if win.is_unseen {
+      unseen_shares[win.option] = unseen_shares[win.option].add(share)
+    }
+
     undecided = undecided.sub(share)
     gain = gain.add(others.mul(win.payoff))
   }
@@ -145,7 +168,13 @@ internal fn tally(
     undecided = Integer.from_int(0)
   }
 
-  Forecast { expected_gain: Fraction.of(gain, total), shares, walk_away_share: undecided, total }
+  Forecast {
+    expected_gain: Fraction.of(gain, total),
+    shares,
+    unseen_shares,
+    walk_away_share: undecided,
+    total,
+  }
 }
 
 // Nothing after a certain win can happen, and leaving it out keeps the numbers short.

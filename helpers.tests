@@ -6,8 +6,23 @@ pub fn option_of(cost: Int, rows: [(Int, Int)]) -> Option {
   Option(cost, rows.map(((value, weight)) => Outcome { value, weight }))
 }
 
+// In these two, each value has a weight of 1.
+pub fn marked(cost: Int, values: [Int]) -> Option {
+  Option(cost, values.map(value => Outcome { value, weight: 1 }), can_take_unseen: true)
+}
+
+pub fn unmarked(cost: Int, values: [Int]) -> Option {
+  Option(cost, values.map(value => Outcome { value, weight: 1 }))
+}
+
+// An option's chance of being taken unseen is left out if it's 0.
 pub fn summary(forecast: Forecast) -> Text {
-  chances = List<Text>.filled_by(forecast.option_count(), at => "{forecast.chance_of(at)}")
+  chances = List<Text>.filled_by(forecast.option_count(), at => {
+    chance = forecast.chance_of(at)
+    unseen = forecast.chance_of_taking_unseen(at)
+    if unseen.numerator().is_zero() { "{chance}" } else { "{chance} ({unseen} unseen)" }
+  })
+
   walk_away = forecast.chance_of_walking_away()
   "gain {forecast.expected_gain}, chances {chances.join(" ")}, walk away {walk_away}"
 }

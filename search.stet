@@ -1,8 +1,9 @@
 // What the two kinds of search have in common. An option is named by its position in the list that
 // the search was given, from 0.
 
-// To walk away is to take the fallback.
-pub type Action = inspect(Size) | choose(Size) | walk_away
+// Only an inspected offer is chosen, and only an uninspected option is taken unseen. To walk away
+// is to take the fallback.
+pub type Action = inspect(Size) | choose(Size) | walk_away | take_unseen(Size)
 
 // An option that was inspected, and the value that it turned out to have.
 internal data Offer { option: Size, value: Int }

@@ -2,7 +2,7 @@
 // nothing of thresholds, and its arithmetic is in plain Ints.
 
 import random
-import stoplooking { ExpiringSearch, Fraction, LastingSearch, Option, Outcome }
+import stoplooking { Action, ExpiringSearch, Fraction, LastingSearch, Option, Outcome }
 import ./either { Search }
 
 // The numbers are small so that ties are common.
@@ -10,7 +10,9 @@ type Value = Int where -4 <= it <= 8
 type Weight = Int where 0 <= it <= 3
 type Cost = Int where 0 <= it <= 3
 type Position = Int where 0 <= it <= 3
-data Sketch { cost: Cost, rows: [(Value, Weight); 3] } where rows.any(row => row.1 > 0)
+
+data Sketch { cost: Cost, rows: [(Value, Weight); 3], is_marked: Bool }
+  where rows.any(row => row.1 > 0)
 
 // The search has the sketches up to `last`. The records are made first, whatever the advice is.
 data Case {
@@ -24,10 +26,18 @@ fn Case.listed(self) -> [Sketch] { @sketches[..@last + 1] }
 
 fn Case.options(self) -> List<Option> { @listed().map(sketch => sketch.option()) }
 
+fn Case.unmarked(self) -> Case {
+  var case = copy self
+  for edit sketch in case.sketches { sketch.is_marked = false }
+  case
+}
+
 fn Sketch.total(self) -> Int { @rows.sum(row => row.1) }
 
+fn Sketch.weighted_sum(self) -> Int { @rows.sum(row => row.0 * row.1) }
+
 fn Sketch.option(self) -> Option {
-  Option(@cost, @rows.map(((value, weight)) => Outcome { value, weight }))
+  Option(@cost, @rows.map(((value, weight)) => Outcome { value, weight }), @is_marked)
 }
 
 fn scale(sketches: [Sketch]) -> Int {
@@ -51,12 +61,62 @@ fn best_lasting(left: [Sketch], in_hand: Int?) -> Int {
   best else panic("there's nothing to choose")
 }
 
-// The same, if only the next option can be inspected or passed over, and its offer can't be kept.
+// The same, if the options come in order, and an offer can't be kept.
 fn best_expiring(left: [Sketch], fallback: Int?) -> Int? {
   sketch = left.first() else return fallback
   going_on = best_expiring(left[1..], fallback)
-  found = sketch.rows.sum(((value, weight)) => weight * better(going_on, value * scale(left[1..])))
-  better(going_on.map(worth => worth * sketch.total()), found - sketch.cost * scale(left))
+  best = better(going_on.map(worth => worth * sketch.total()), inspecting_first(left, going_on))
+  if sketch.is_marked { max(best, taking_unseen(left, 0)) } else { best }
+}
+
+fn inspecting_first(left: [Sketch], going_on: Int?) -> Int {
+  found = left[0].rows.sum(((value, weight)) => weight * better(going_on, value * scale(left[1..])))
+  found - left[0].cost * scale(left)
+}
+
+fn taking_unseen(left: [Sketch], at: Size) -> Int {
+  left[at].weighted_sum() * scale(left) / left[at].total()
+}
+
+// An action, and the most that can be expected after it, times the scale of what's left.
+data Plan { action: Action, worth: Int }
+
+// The plans are given in the order in which they win ties.
+fn first_of_best(plans: [Plan]) -> Action? {
+  plans.first_where(plan => plans.all(other => other.worth <= plan.worth))?.action
+}
+
+fn settling_plans(case: Case, history: History) -> List<Plan> {
+  left = case.still_to_inspect(history)
+  var plans = List<Plan>()
+  for option, value in history.seen {
+    if not history.has_expired(option) {
+      plans.push(Plan { action: :choose(option), worth: value * scale(left) })
+    }
+  }
+
+  if case.fallback is some(value) {
+    plans.push(Plan { action: :walk_away, worth: value * scale(left) })
+  }
+
+  plans
+}
+
+// Passing over wins ties, so walking away comes before the last option, and that before the others.
+fn expiring_advice(case: Case, history: History) -> Action? {
+  left = case.still_to_inspect(history)
+  var plans = settling_plans(case, history)
+  for at, sketch in reverse left {
+    option = case.listed().size - left.size + at
+    if sketch.is_marked {
+      plans.push(Plan { action: :take_unseen(option), worth: taking_unseen(left, at) })
+    }
+
+    worth = inspecting_first(left[at..], best_expiring(left[at + 1..], case.fallback))
+    plans.push(Plan { action: :inspect(option), worth: worth * scale(left[..at]) })
+  }
+
+  first_of_best(plans)
 }
 
 // One value for each option, and the weight of that combination.
@@ -76,7 +136,7 @@ fn worlds(sketches: [Sketch]) -> List<World> {
   all
 }
 
-data Ending { chosen: Size?, gain: Int }
+data Ending { chosen: Size?, gain: Int, is_unseen: Bool = false }
 
 // What has been inspected, in order.
 data History { do_offers_expire: Bool, seen: Map<Int, Int> = Map() }
@@ -123,6 +183,13 @@ fn play(case: Case, world: World, take search: Search, take history: History) ->
     search.record(option, world.values[option])
   }
 
+  // What's taken unseen is worth its true value, so this doesn't rely on averages.
+  if search.next_action() is :take_unseen(option) {
+    expect case.sketches[option].is_marked and history.can_inspect(option)
+    net = world.values[option] - history.spent(case)
+    return Ending { chosen: option, gain: net, is_unseen: true }
+  }
+
   value = history.in_hand(case) else panic("it stopped with nothing in hand")
   gain = value - history.spent(case)
   if search.next_action() is :choose(option) {
@@ -136,11 +203,13 @@ fn play(case: Case, world: World, take search: Search, take history: History) ->
 
 fn expect_forecast_comes_true(case: Case, search: Search, history: History) {
   var gain = 0, walked_away = 0, chosen = List.filled(case.listed().size, 0)
+  var unseen = List.filled(case.listed().size, 0)
   for world in worlds(case.listed()) {
     ending = play(case, world, search, history)
     gain += ending.gain * world.weight
     if ending.chosen is some(option) {
       chosen[option] += world.weight
+      if ending.is_unseen { unseen[option] += world.weight }
     } else {
       walked_away += world.weight
     }
@@ -151,6 +220,9 @@ fn expect_forecast_comes_true(case: Case, search: Search, history: History) {
   expect forecast.expected_gain == Fraction(gain, total)
   expect forecast.chance_of_walking_away() == Fraction(walked_away, total)
   for option, weight in chosen { expect forecast.chance_of(option) == Fraction(weight, total) }
+  for option, weight in unseen {
+    expect forecast.chance_of_taking_unseen(option) == Fraction(weight, total)
+  }
 }
 
 fn check_lasting(case: Case) {
@@ -167,6 +239,7 @@ fn check_expiring(case: Case) {
   var search = Search.expiring(ExpiringSearch(case.options(), case.fallback))
   history = begin(case, edit search)
   expect_forecast_comes_true(case, search, history)
+  expect search.next_action() == expiring_advice(case, history)
 
   left = case.still_to_inspect(history)
   var best = best_expiring(left, case.fallback)
@@ -185,10 +258,11 @@ fn Case.still_to_inspect(self, history: History) -> List<Sketch> {
 }
 
 test "lasting offers: the forecast comes true, and no plan gains more" (case: Case) {
-  check_lasting(case)
+  check_lasting(case.unmarked())
 }
 
 test "expiring offers: the forecast comes true, and no plan gains more" (case: Case) {
+  check_expiring(case.unmarked())
   check_expiring(case)
 }
 
@@ -202,11 +276,13 @@ fn random_sketch(edit rng: random.Rng) -> Sketch {
       (random_value(edit rng), 1 + rng.below(3)),
       (random_value(edit rng), rng.below(4)),
     ],
+    is_marked: rng.below(3) > 0,
   }
 }
 
 // Generated cases lean toward the ends of their ranges, so these are spread evenly.
-test "both kinds agree with the model on 10,000 random cases" {
+test "both kinds agree with the model on 10,000 random cases, with and without marks" {
+  set_time_limit(120s)
   var rng = random.new(1)
   for _ in 0..10_000 {
     case = Case {
@@ -221,7 +297,8 @@ test "both kinds agree with the model on 10,000 random cases" {
       records: List.filled_by(rng.below(3), _ => (Position(rng.below(4)), random_value(edit rng))),
     }
 
-    check_lasting(case)
+    check_lasting(case.unmarked())
+    check_expiring(case.unmarked())
     check_expiring(case)
   }
 }

@@ -7,10 +7,12 @@ import random
 import stoplooking { ExpiringSearch, Forecast, Fraction, LastingSearch, Option, Outcome }
 import ./either { Search }
 
-// The gain, then the chance of walking away, and then each option's chance.
+// The gain, then the chance of walking away, each option's chance, and the unseen part of each.
 fn figures(forecast: Forecast) -> List<Fraction> {
-  chances = List<Fraction>.filled_by(forecast.option_count(), at => forecast.chance_of(at))
-  [forecast.expected_gain, forecast.chance_of_walking_away()] + chances
+  count = forecast.option_count()
+  chances = List<Fraction>.filled_by(count, at => forecast.chance_of(at))
+  unseen = List<Fraction>.filled_by(count, at => forecast.chance_of_taking_unseen(at))
+  [forecast.expected_gain, forecast.chance_of_walking_away()] + chances + unseen
 }
 
 // The average of the figures that inspecting an option leads to.
@@ -56,9 +58,18 @@ fn Seen.still_to_inspect(self) -> List<Size> {
 
 fn Seen.figures_of_ending(self, chosen: Size?) -> List<Fraction> {
   value = if chosen is some(at) { @offers.get(at) } else { @fallback }
-  var certain = List.filled(@options.size + 2, Fraction(0))
+  var certain = List.filled(2 * @options.size + 2, Fraction(0))
   certain[0] = @net_gain(value else panic("it stopped with nothing"))
   certain[if chosen is some(at) { at + 2 } else { 1 }] = Fraction(1)
+  certain
+}
+
+fn Seen.figures_of_taking_unseen(self, at: Size) -> List<Fraction> {
+  expect @options[at].can_take_unseen and @still_to_inspect().has(at)
+  var certain = List.filled(2 * @options.size + 2, Fraction(0))
+  certain[0] = @net_gain(0).add(@options[at].average())
+  certain[at + 2] = Fraction(1)
+  certain[@options.size + at + 2] = Fraction(1)
   certain
 }
 
@@ -68,6 +79,7 @@ fn check_step(search: Search, seen: Seen) {
     :inspect(at) => figures_after(search, at, seen.options[at])
     :choose(at) => seen.figures_of_ending(at)
     :walk_away => seen.figures_of_ending(none)
+    :take_unseen(at) => seen.figures_of_taking_unseen(at)
   }
 
   expect figures(forecast) == expected
@@ -75,6 +87,7 @@ fn check_step(search: Search, seen: Seen) {
   var other_gains = List<Fraction>()
   for at in seen.still_to_inspect() {
     other_gains.push(figures_after(search, at, seen.options[at])[0])
+    if seen.options[at].can_take_unseen { other_gains.push(seen.figures_of_taking_unseen(at)[0]) }
   }
 
   for at, value in seen.offers {
@@ -139,6 +152,27 @@ test "each forecast is the average of the next, and no other step gains more" {
         Seen { options, fallback, do_offers_expire: false },
         edit rng,
       )
+      check_walk(
+        :expiring(ExpiringSearch(options, fallback)),
+        Seen { options, fallback, do_offers_expire: true },
+        edit rng,
+      )
+    }
+  }
+}
+
+test "the same goes for searches in which most options are marked" {
+  set_time_limit(120s)
+  value_bits = each(4, 32, 63)
+  weight_bits = each(2, 63)
+  var rng = random.new(value_bits + weight_bits)
+  for count in 1..=12 {
+    options = List.filled_by(count, _ => {
+      plain = random_option(value_bits, weight_bits, edit rng)
+      Option(plain.cost, plain.outcomes, can_take_unseen: rng.below(4) > 0)
+    })
+
+    for fallback in [none, some(random_value(value_bits, edit rng))] {
       check_walk(
         :expiring(ExpiringSearch(options, fallback)),
         Seen { options, fallback, do_offers_expire: true },
