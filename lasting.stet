@@ -9,6 +9,17 @@ import ./search { Action, NothingToChoose, Offer, RecordError, check_uninspected
 
 part proofs/order
 
+// With a marked option, each further option doubles the work of finding the best plan.
+const max_options_if_marked = 12
+
+pub data TooManyOptions { count: Size, limit: Size }
+
+TooManyOptions is Shown {
+  fn text(self) -> Text {
+    "a lasting search with a marked option can have at most {@limit} options, and this has {@count}"
+  }
+}
+
 pub type LastingSearch {
   pub readonly options: List<Option>,
   // What walking away is worth. If it's none, some option has to be chosen.
@@ -21,12 +32,16 @@ pub type LastingSearch {
   order: List<Size>,
   // The position in `order` of the first option that hasn't been inspected.
   next: Size,
+  // Whether any option is marked as one that may be taken unseen.
+  has_marks: Bool,
 }
   claim @found.size == @options.size and (@options.size > 0 or @fallback is not none)
   claim is_threshold_order(@order, @options)
   claim @next <= @order.size and every at in 0..@next { @found[@order[at]] is not none }
   claim @next == @order.size or @found[@order[@next]] is none
   claim is_leader(@leader, @found, @fallback)
+  claim @has_marks == any option in @options { option.can_take_unseen }
+  claim not @has_marks or @options.size <= max_options_if_marked
 
 // Whether the order has every option, no threshold in it is below a later one, and options with
 // equal thresholds are as they were listed.
@@ -67,8 +82,15 @@ spec fn is_at_most(value: Int?, limit: Int) -> Bool {
 }
 
 pub fn LastingSearch.new(take options: List<Option>, fallback: Int?) -> LastingSearch
-    fails NothingToChoose {
-  claim fails == ((old options).is_empty() and fallback is none)
+    fails NothingToChoose | TooManyOptions {
+  spec has_nothing = (old options).is_empty() and fallback is none
+  spec has_too_many = (old options).size > 12 and (old options).any(each => each.can_take_unseen)
+  claim fails == (has_nothing or has_too_many)
+  claim if fails NothingToChoose {} { has_nothing }
+  claim if fails TooManyOptions { count, limit } {
+    has_too_many and count == (old options).size and limit == 12
+  }
+
   claim if succeeds {
     identical(result.options, old options) and result.fallback == fallback
   }
@@ -79,9 +101,14 @@ pub fn LastingSearch.new(take options: List<Option>, fallback: Int?) -> LastingS
 
   if options.is_empty() and fallback is none { fail NothingToChoose {} }
 
+  has_marks = options.any(option => option.can_take_unseen)
+  if has_marks and options.size > max_options_if_marked {
+    fail TooManyOptions { count: options.size, limit: max_options_if_marked }
+  }
+
   order = by_falling_threshold(options)
   found = List<Int?>.filled(options.size, none)
-  LastingSearch { options, fallback, found, leader: none, order, next: 0 }
+  LastingSearch { options, fallback, found, leader: none, order, next: 0, has_marks }
 }
 
 // The sort is stable, so options with equal thresholds are inspected as they were listed.

@@ -1,4 +1,4 @@
-import ./helpers { option_of, summary }
+import ./helpers { marked, option_of, summary, unmarked }
 
 // Weitzman's own example, without its discounting. The thresholds are 70 and 140.
 fn two_projects(fallback: Int?) -> LastingSearch {
@@ -99,4 +99,13 @@ test "a forecast is exact past the range of an Int" {
   search.record(0, Int.min_value())
   search.record(1, Int.min_value())
   expect summary(search.forecast()) == "gain -27670116110564327422, chances 1 0, walk away 0"
+}
+
+test "with any marked option, a search may have 12 options at most" {
+  var options = List.filled(13, unmarked(0, [0, 1]))
+  expect LastingSearch(options, none).next_action() == :inspect(0)
+
+  options[each(1, 12)] = marked(0, [0, 1])
+  expect LastingSearch(options, none) fails TooManyOptions { count: 13, limit: 12 }
+  expect LastingSearch(options[1..], none).options.size == 12
 }

@@ -19,4 +19,5 @@ pub type Step = expiring.Step
 pub type Action = search.Action
 pub type Forecast = forecast.Forecast
 pub type NothingToChoose = search.NothingToChoose
+pub type TooManyOptions = lasting.TooManyOptions
 pub type RecordError = search.RecordError
