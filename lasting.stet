@@ -1,9 +1,11 @@
 // A search in which every offer stays available. The best plan is Weitzman's: inspect in order of
-// threshold, and stop once the best value in hand reaches the next one.
+// threshold, and stop once the best value in hand reaches the next one. That isn't so while a
+// marked option's average beats what's in hand, and then lookahead.stet finds the plan.
 
 import big { Integer }
 import ./forecast { Forecast, Win, is_certain, no_win_no_share, spent, tally }
 import ./fraction { Fraction }
+import ./lookahead { Candidate, best_plan }
 import ./option { Option, is_worth_inspecting }
 import ./search { Action, NothingToChoose, Offer, RecordError, check_uninspected }
 
@@ -196,12 +198,47 @@ pub fn LastingSearch.next_action(self) -> Action {
     lower_thresholds_are_reached(@options, @options[@order[@next]].threshold, best)
   }
 
+  if @has_better_unseen() {
+    candidates = @candidates()
+    return match best_plan(candidates, @in_hand()).first_move() {
+      :take_unseen(place) => :take_unseen(candidates[place].at)
+      :inspect(place) => :inspect(candidates[place].at)
+      :settle => panic("taking an option unseen beats what's in hand")
+    }
+  }
+
   if @order.get(@next) is some(option) and not @is_pointless(option) { return :inspect(option) }
   if @leader is some(offer) { :choose(offer.option) } else { :walk_away }
 }
 
 fn LastingSearch.is_pointless(self, option: Size) -> Bool {
   @in_hand() is some(value) and @options[option].is_pointless(value)
+}
+
+// What's in hand only gets better, so once this is false, the marks make no more difference.
+fn LastingSearch.has_better_unseen(self) -> Bool {
+  @has_marks and @order.any(at => @is_better_unseen(at))
+}
+
+// Whether an option can be taken unseen, for more than what's in hand.
+fn LastingSearch.is_better_unseen(self, at: Size) -> Bool {
+  option = @options[at]
+  option.can_take_unseen
+    and @found[at] is none
+    and not (@in_hand() is some(value) and option.average().is_at_most(value))
+}
+
+fn LastingSearch.candidates(self) -> List<Candidate> {
+  var candidates = List<Candidate>()
+  for at in @order {
+    if @is_better_unseen(at) or (@found[at] is none and not @is_pointless(at)) {
+      option = @options[at]
+      leading_rows = option.top_outcomes(value => @would_lead(value))
+      candidates.push(Candidate { at, option, average: option.average(), leading_rows })
+    }
+  }
+
+  candidates
 }
 
 // Records what an inspection found. The option needn't be the one that was advised, and the value

@@ -109,3 +109,16 @@ test "with any marked option, a search may have 12 options at most" {
   expect LastingSearch(options, none) fails TooManyOptions { count: 13, limit: 12 }
   expect LastingSearch(options[1..], none).options.size == 12
 }
+
+test "the best option to inspect needn't have the highest threshold" {
+  search = LastingSearch([marked(12, [60, 200]), marked(4, [20, 140])], 0)
+  expect search.options.map(option => "{option.threshold}") == ["176", "132"]
+  expect search.next_action() == :inspect(1)
+  expect search.after(1, 20).next_action() == :take_unseen(0)
+  expect search.after(1, 140).next_action() == :inspect(0)
+}
+
+fn LastingSearch.after(take self, option: Int, value: Int) -> LastingSearch {
+  @record(option, value)
+  self
+}

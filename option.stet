@@ -138,6 +138,16 @@ internal fn weight_of(outcomes: [Outcome]) -> Integer {
   total
 }
 
+// Multiplies a number by a sum of one table's weights. Advice uses this in place of `Integer.mul`,
+// which is recursive, and so can't be proved never to panic.
+internal fn times_weight(number: Integer, weight: Integer) -> Integer {
+  if weight.to_int() is some(small) { return number.mul_int(small) }
+
+  wide = weight.to_i128() else panic("a table's weights add up to less than 2^120")
+  high = number.mul_int(Int(wide / (1 << 62)))
+  high.mul_int(1 << 62).add(number.mul_int(Int(wide % (1 << 62))))
+}
+
 // At the threshold, the outcomes above it beat it by just enough to cover the cost. So it's their
 // weighted mean, less the cost spread over their weight. Outcomes join that mean from the highest
 // down, for as long as they reach it.

@@ -1,5 +1,5 @@
-// Compares the package with trying every plan and every combination of outcomes. The model knows
-// nothing of thresholds, and its arithmetic is in plain Ints.
+// Compares the package with trying every plan and every combination of outcomes. The model uses
+// thresholds only to break ties, and its arithmetic is in plain Ints.
 
 import random
 import stoplooking { Action, ExpiringSearch, Fraction, LastingSearch, Option, Outcome }
@@ -52,13 +52,18 @@ fn better(a: Int?, b: Int) -> Int { max(a else b, b) }
 fn best_lasting(left: [Sketch], in_hand: Int?) -> Int {
   var best = in_hand.map(value => value * scale(left))
   for at, sketch in left {
-    others = left[..at] + left[at + 1..]
-    found =
-      sketch.rows.sum(((value, weight)) => weight * best_lasting(others, better(in_hand, value)))
-    best = better(best, found - sketch.cost * scale(left))
+    best = better(best, inspecting_any(left, at, in_hand))
+    if sketch.is_marked { best = better(best, taking_unseen(left, at)) }
   }
 
   best else panic("there's nothing to choose")
+}
+
+fn inspecting_any(left: [Sketch], at: Size, in_hand: Int?) -> Int {
+  others = left[..at] + left[at + 1..]
+  found =
+    left[at].rows.sum(((value, weight)) => weight * best_lasting(others, better(in_hand, value)))
+  found - left[at].cost * scale(left)
 }
 
 // The same, if the options come in order, and an offer can't be kept.
@@ -100,6 +105,23 @@ fn settling_plans(case: Case, history: History) -> List<Plan> {
   }
 
   plans
+}
+
+fn lasting_advice(case: Case, history: History) -> Action? {
+  left = case.still_to_inspect(history)
+  options = List<Size>.filled_by(case.listed().size, at => at).filter(at => history.can_inspect(at))
+  var plans = settling_plans(case, history), inspections = List<(Fraction, Plan)>()
+  for at, sketch in left {
+    if sketch.is_marked {
+      plans.push(Plan { action: :take_unseen(options[at]), worth: taking_unseen(left, at) })
+    }
+
+    worth = inspecting_any(left, at, history.in_hand(case))
+    inspections.push((sketch.option().threshold, Plan { action: :inspect(options[at]), worth }))
+  }
+
+  inspections.sort_with((a, b) => a.0.compare(b.0) > 0)
+  first_of_best(plans + inspections.map(each => each.1))
 }
 
 // Passing over wins ties, so walking away comes before the last option, and that before the others.
@@ -235,6 +257,12 @@ fn check_lasting(case: Case) {
   expect search.forecast().expected_gain == Fraction(best, scale(left))
 }
 
+fn check_lasting_advice(case: Case) {
+  var search = Search.lasting(LastingSearch(case.options(), case.fallback))
+  history = begin(case, edit search)
+  expect search.next_action() == lasting_advice(case, history)
+}
+
 fn check_expiring(case: Case) {
   var search = Search.expiring(ExpiringSearch(case.options(), case.fallback))
   history = begin(case, edit search)
@@ -259,6 +287,7 @@ fn Case.still_to_inspect(self, history: History) -> List<Sketch> {
 
 test "lasting offers: the forecast comes true, and no plan gains more" (case: Case) {
   check_lasting(case.unmarked())
+  check_lasting_advice(case)
 }
 
 test "expiring offers: the forecast comes true, and no plan gains more" (case: Case) {
@@ -298,6 +327,7 @@ test "both kinds agree with the model on 10,000 random cases, with and without m
     }
 
     check_lasting(case.unmarked())
+    check_lasting_advice(case)
     check_expiring(case.unmarked())
     check_expiring(case)
   }
