@@ -36,6 +36,16 @@ pub spec fn spent(options: [Option], found: [Int?]) -> Int {
     .sum(at => if found[at] is none { 0 } else { options[at].cost })
 }
 
+internal fn Forecast.of(
+  take expected_gain: Fraction,
+  take shares: List<Integer>,
+  take unseen_shares: List<Integer>,
+  take walk_away_share: Integer,
+  take total: Integer,
+) -> Forecast {
+  Forecast { expected_gain, shares, unseen_shares, walk_away_share, total }
+}
+
 // Returns the chance that the search ends with this option, whether or not it was inspected.
 pub fn Forecast.chance_of(self, option: Size) -> Fraction {
   require option < @option_count()
@@ -207,7 +217,7 @@ fn common_denominator(option_count: Size, wins: [Win]) -> Integer {
   product
 }
 
-fn cost_so_far(options: [Option], found: [Int?]) -> Integer {
+internal fn cost_so_far(options: [Option], found: [Int?]) -> Integer {
   proved require found.size == options.size
   claim result.value() == spent(options, found)
 

@@ -3,10 +3,11 @@
 // marked option's average beats what's in hand, and then lookahead.stet finds the plan.
 
 import big { Integer }
-import ./forecast { Forecast, Win, is_certain, no_win_no_share, spent, tally }
+import ./forecast { Forecast, Win, cost_so_far, is_certain, no_win_no_share, spent, tally }
 import ./fraction { Fraction }
 import ./lookahead { Candidate, best_plan }
 import ./option { Option, is_worth_inspecting }
+import ./playout { play_out }
 import ./search { Action, NothingToChoose, Offer, RecordError, check_uninspected }
 
 part proofs/order
@@ -276,9 +277,9 @@ pub fn LastingSearch.record(edit self, option: Int, value: Int) fails RecordErro
 // Returns how the search will end if its advice is followed from here on.
 //
 // There are too many paths to walk. But cap each option's value at its threshold, and the option
-// that's chosen is always the one whose capped value is highest. The expected net gain is the
-// expected highest capped value too, since what a cap takes off is on average just the cost. So
-// it's enough to go through the capped values once, from the highest down.
+// that Weitzman's plan chooses is always the one whose capped value is highest. The expected net
+// gain is the expected highest capped value too, since what a cap takes off is on average just the
+// cost. So it's enough to go through the capped values once, from the highest down.
 pub fn LastingSearch.forecast(self) -> Forecast {
   claim result.option_count() == @options.size
 
@@ -299,6 +300,11 @@ pub fn LastingSearch.forecast(self) -> Forecast {
   claim if @next_action() is not :inspect(_) and @in_hand() is some(best) {
     result.expected_gain.numerator().value()
       == (best - spent(@options, @found)) * result.expected_gain.denominator().value()
+  }
+
+  if @has_better_unseen() {
+    cost = cost_so_far(@options, @found)
+    return play_out(@options.size, @candidates(), @leader, @fallback, cost)
   }
 
   var contenders = List<Contender>()

@@ -110,15 +110,69 @@ test "with any marked option, a search may have 12 options at most" {
   expect LastingSearch(options[1..], none).options.size == 12
 }
 
+fn LastingSearch.after(take self, option: Int, value: Int) -> LastingSearch {
+  @record(option, value)
+  self
+}
+
+fn LastingSearch.advice(self) -> Text { "{@next_action()} for {@forecast().expected_gain}" }
+
 test "the best option to inspect needn't have the highest threshold" {
   search = LastingSearch([marked(12, [60, 200]), marked(4, [20, 140])], 0)
   expect search.options.map(option => "{option.threshold}") == ["176", "132"]
   expect search.next_action() == :inspect(1)
-  expect search.after(1, 20).next_action() == :take_unseen(0)
-  expect search.after(1, 140).next_action() == :inspect(0)
+  expect summary(search.forecast()) == "gain 140, chances 3/4 (1/2 unseen) 1/4, walk away 0"
+  expect search.after(1, 20).advice() == "take_unseen(0) for 126"
+  expect search.after(1, 140).advice() == "inspect(0) for 154"
+
+  plain = LastingSearch([unmarked(12, [60, 200]), unmarked(4, [20, 140])], 0)
+  expect plain.advice() == "inspect(0) for 136"
 }
 
-fn LastingSearch.after(take self, option: Int, value: Int) -> LastingSearch {
-  @record(option, value)
-  self
+test "a marked option is taken unseen, until it has been inspected" {
+  search = LastingSearch([marked(15, [100, 55])], 0)
+  expect search.next_action() == :take_unseen(0)
+  expect summary(search.forecast()) == "gain 155/2, chances 1 (1 unseen), walk away 0"
+  expect search.after(0, 55).next_action() == :choose(0)
+  expect summary(search.after(0, 55).forecast()) == "gain 40, chances 1, walk away 0"
+  expect LastingSearch([unmarked(15, [100, 55])], 0).advice() == "inspect(0) for 125/2"
+}
+
+test "an offer has to reach a marked option's average, as well as its threshold" {
+  search = LastingSearch([unmarked(5, [0, 100]), marked(30, [40, 80])], 0)
+  expect search.options[1].threshold == Fraction(30) and search.next_action() == :inspect(0)
+  expect summary(search.forecast()) == "gain 75, chances 1/2 1/2 (1/2 unseen), walk away 0"
+  expect search.after(0, 59).advice() == "take_unseen(1) for 55"
+  expect search.after(0, 60).advice() == "choose(0) for 55"
+}
+
+test "walking away wins a tie with taking an option unseen, and then the first listed does" {
+  twins = List.filled(2, marked(30, [40, 80]))
+  expect LastingSearch(twins, 60).advice() == "walk_away for 60"
+  expect LastingSearch(twins, 59).advice() == "take_unseen(0) for 60"
+
+  higher_threshold_last = LastingSearch([marked(30, [40, 80]), marked(25, [40, 80])], 59)
+  expect higher_threshold_last.advice() == "take_unseen(0) for 60"
+}
+
+test "taking an option unseen wins a tie with inspecting it" {
+  expect LastingSearch([marked(10, [0, 100])], 20).advice() == "take_unseen(0) for 50"
+
+  cheaper = LastingSearch([marked(9, [0, 100])], 20)
+  expect cheaper.next_action() == :inspect(0)
+  expect summary(cheaper.forecast()) == "gain 51, chances 1/2, walk away 1/2"
+}
+
+test "of a dozen free coins, just the last is taken unseen" {
+  search = LastingSearch(List.filled(12, marked(0, [0, 1])), none)
+  expect search.advice() == "inspect(0) for 4095/4096"
+
+  forecast = search.forecast()
+  for at in 0..11 {
+    expect forecast.chance_of(at) == Fraction(1, 2 << at)
+    expect forecast.chance_of_taking_unseen(at) == Fraction(0)
+  }
+
+  expect forecast.chance_of(11) == Fraction(1, 2048)
+  expect forecast.chance_of_taking_unseen(11) == Fraction(1, 2048)
 }

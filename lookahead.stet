@@ -36,6 +36,9 @@ internal data Plan {
   moves: List<Move>,
   // With each value of the candidates' leading rows in hand, from the highest down.
   later_moves: List<List<Move>>,
+  // It can expect `worth / scale`, where the scale is the product of the candidates' total weights.
+  worth: Integer,
+  scale: Integer,
 }
 
 internal fn Plan.first_move(self) -> Move { @moves[@moves.size - 1] }
@@ -74,7 +77,9 @@ internal fn best_plan(candidates: [Candidate], in_hand: Int?) -> Plan {
   }
 
   choices = best_choices(candidates, stocks, prospects, in_hand)
-  Plan { moves: choices.map(choice => choice.move), later_moves }
+  all = stocks.size - 1
+  worth = choices[all].worth else panic("a candidate can be chosen")
+  Plan { moves: choices.map(choice => choice.move), later_moves, worth, scale: stocks[all].scale }
 }
 
 fn Stock.of(candidates: [Candidate], subset: Subset) -> Stock {

@@ -251,16 +251,11 @@ fn check_lasting(case: Case) {
   var search = Search.lasting(LastingSearch(case.options(), case.fallback))
   history = begin(case, edit search)
   expect_forecast_comes_true(case, search, history)
+  expect search.next_action() == lasting_advice(case, history)
 
   left = case.still_to_inspect(history)
   best = best_lasting(left, history.in_hand(case)) - history.spent(case) * scale(left)
   expect search.forecast().expected_gain == Fraction(best, scale(left))
-}
-
-fn check_lasting_advice(case: Case) {
-  var search = Search.lasting(LastingSearch(case.options(), case.fallback))
-  history = begin(case, edit search)
-  expect search.next_action() == lasting_advice(case, history)
 }
 
 fn check_expiring(case: Case) {
@@ -287,7 +282,7 @@ fn Case.still_to_inspect(self, history: History) -> List<Sketch> {
 
 test "lasting offers: the forecast comes true, and no plan gains more" (case: Case) {
   check_lasting(case.unmarked())
-  check_lasting_advice(case)
+  check_lasting(case)
 }
 
 test "expiring offers: the forecast comes true, and no plan gains more" (case: Case) {
@@ -327,7 +322,7 @@ test "both kinds agree with the model on 10,000 random cases, with and without m
     }
 
     check_lasting(case.unmarked())
-    check_lasting_advice(case)
+    check_lasting(case)
     check_expiring(case.unmarked())
     check_expiring(case)
   }

@@ -172,7 +172,14 @@ test "the same goes for searches in which most options are marked" {
       Option(plain.cost, plain.outcomes, can_take_unseen: rng.below(4) > 0)
     })
 
+    // Each lasting option doubles the work, so the rest are left to test/marked.stet.
+    few = copy options.first_items(7)
     for fallback in [none, some(random_value(value_bits, edit rng))] {
+      check_walk(
+        :lasting(LastingSearch(few, fallback)),
+        Seen { options: few, fallback, do_offers_expire: false },
+        edit rng,
+      )
       check_walk(
         :expiring(ExpiringSearch(options, fallback)),
         Seen { options, fallback, do_offers_expire: true },
