@@ -31,9 +31,32 @@ pub spec fn best_worth(options: [Option], at: Int, fallback: Int?) -> Worth? {
     return if fallback is some(value) { Worth { numerator: value, denominator: 1 } } else { none }
   }
 
+  option = options[at]
   going_on = best_worth(options, at + 1, fallback)
-  inspecting = worth_of_inspecting(options[at], going_on)
-  if is_less(going_on, inspecting) { inspecting } else { going_on }
+  if should_inspect(option, going_on) { return worth_of_inspecting(option, going_on) }
+  if should_take_unseen(option, going_on) { worth_unseen(option) } else { going_on }
+}
+
+// Inspecting has to beat passing the option over, and taking it unseen if that's allowed.
+pub spec fn should_inspect(option: Option, going_on: Worth?) -> Bool {
+  inspecting = worth_of_inspecting(option, going_on)
+  is_less(going_on, inspecting)
+    and (not option.can_take_unseen or is_less(worth_unseen(option), inspecting))
+}
+
+pub spec fn should_take_unseen(option: Option, going_on: Worth?) -> Bool {
+  option.can_take_unseen
+    and is_less(going_on, worth_unseen(option))
+    and not is_less(worth_unseen(option), worth_of_inspecting(option, going_on))
+}
+
+pub spec fn worth_unseen(option: Option) -> Worth {
+  claim result.denominator > 0
+
+  Worth {
+    numerator: option.outcomes.sum(row => row.weight * row.value),
+    denominator: option.outcomes.sum(row => row.weight),
+  }
 }
 
 // What it's worth to pay for an inspection, and then take the better of its offer and going on.
@@ -69,7 +92,7 @@ pub spec fn accepted_value(table: [Outcome], going_on: Worth?) -> Int {
 }
 
 // The chance that someone who follows the best plan from option `from` on gets as far as `at`,
-// which takes turning down each offer that's inspected on the way.
+// which takes turning down each offer that's inspected on the way, and taking none unseen.
 pub spec fn chance_of_reaching(options: [Option], from: Int, at: Int, fallback: Int?) -> Worth {
   decreases at
   claim result.denominator > 0
@@ -77,6 +100,7 @@ pub spec fn chance_of_reaching(options: [Option], from: Int, at: Int, fallback: 
   if not 0 <= from < at <= options.size { return Worth { numerator: 1, denominator: 1 } }
 
   before = chance_of_reaching(options, from, at - 1, fallback)
+  if is_taken_unseen(options, at - 1, fallback) { return Worth { numerator: 0, denominator: 1 } }
   if not is_inspected(options, at - 1, fallback) { return before }
 
   table = options[at - 1].outcomes
@@ -85,8 +109,13 @@ pub spec fn chance_of_reaching(options: [Option], from: Int, at: Int, fallback: 
   Worth { numerator: before.numerator * turned_down, denominator: before.denominator * weight }
 }
 
-// The chance that they get as far as `at`, inspect it, and accept its offer.
+// The chance that they get as far as `at`, and then take it unseen, or inspect it and accept its
+// offer.
 pub spec fn chance_of_accepting(options: [Option], from: Int, at: Int, fallback: Int?) -> Worth {
+  if at >= from and is_taken_unseen(options, at, fallback) {
+    return chance_of_reaching(options, from, at, fallback)
+  }
+
   if at < from or not is_inspected(options, at, fallback) {
     return Worth { numerator: 0, denominator: 1 }
   }
@@ -100,8 +129,11 @@ pub spec fn chance_of_accepting(options: [Option], from: Int, at: Int, fallback:
 }
 
 pub spec fn is_inspected(options: [Option], at: Int, fallback: Int?) -> Bool {
-  going_on = best_worth(options, at + 1, fallback)
-  0 <= at < options.size and is_less(going_on, worth_of_inspecting(options[at], going_on))
+  0 <= at < options.size and should_inspect(options[at], best_worth(options, at + 1, fallback))
+}
+
+pub spec fn is_taken_unseen(options: [Option], at: Int, fallback: Int?) -> Bool {
+  0 <= at < options.size and should_take_unseen(options[at], best_worth(options, at + 1, fallback))
 }
 
 // Whether `numerator / denominator` has this value.

@@ -4,11 +4,12 @@
 import ./backward {
   Worth, chance_of_accepting, chance_of_reaching, is_equal, is_inspected, accepted_prefix,
   accepted_value, accepted_weight, best_worth, is_as_good, is_less, split_by_acceptance,
-  worth_of_inspecting,
+  worth_of_inspecting, nothing_free_is_better, should_inspect, should_take_unseen, worth_unseen,
+  worths_are_ordered,
 }
 import ./forecast {
   Forecast, Win, divides_evenly, is_certain, payoff_after, share_after, spent, tally,
-  undecided_after, unit_of,
+  undecided_after, unit_of, unseen_after,
 }
 import ./fraction { Fraction }
 import ./option { Option, Outcome }
@@ -45,15 +46,18 @@ spec fn respects_fallback(plan: [Step], fallback: Int?) -> Bool {
   if fallback is some(value) {
     every step in plan { step.lowest_acceptable is some(lowest) and lowest >= value }
   } else {
-    plan.size == 0
-      or plan[plan.size - 1] == Step { is_worth_inspecting: true, lowest_acceptable: none }
+    plan.size == 0 or plan[plan.size - 1].always_ends()
   }
 }
 
-// An option is inspected just if that beats passing it over, and an offer is accepted just if it's
+spec fn Step.always_ends(self) -> Bool { not @is_passed_over() and @lowest_acceptable is none }
+spec fn Step.is_passed_over(self) -> Bool { not @is_worth_inspecting and not @is_taken_unseen }
+
+// An option is inspected or taken unseen just if that's best, and an offer is accepted just if it's
 // as good as going on.
 spec fn is_best_step(step: Step, option: Option, going_on: Worth?) -> Bool {
-  step.is_worth_inspecting == is_less(going_on, worth_of_inspecting(option, going_on))
+  step.is_worth_inspecting == should_inspect(option, going_on)
+    and step.is_taken_unseen == should_take_unseen(option, going_on)
     and is_best_bar(step.lowest_acceptable, going_on)
 }
 
@@ -129,12 +133,16 @@ fn plan_backward(options: [Option], fallback: Int?) -> List<Step> {
     } else if plan.size == 0 {
       going_on is none
     } else {
-      plan[0] == Step { is_worth_inspecting: true, lowest_acceptable: none }
+      plan[0].always_ends()
     }
 
     lowest_acceptable = if going_on is some(worth) { round_up(worth) } else { none }
     win = win_from(at, option, lowest_acceptable)
     proof worth_by_best_bar(win, at, option, lowest_acceptable, as_worth(going_on))
+    spec passing = as_worth(going_on)
+    proof worths_are_ordered(passing, worth_of_inspecting(option, passing), worth_unseen(option))
+    proof worths_are_ordered(passing, worth_unseen(option), worth_of_inspecting(option, passing))
+    proof nothing_free_is_better(options, at, fallback)
     inspecting = worth_if_better(win, going_on)
     beats_passing = inspecting is not none
     if beats_passing { going_on = inspecting }
@@ -144,6 +152,8 @@ fn plan_backward(options: [Option], fallback: Int?) -> List<Step> {
     if is_taken_unseen { going_on = option.average() }
 
     is_worth_inspecting = beats_passing and not is_taken_unseen
+    prove is_taken_unseen == should_take_unseen(option, passing)
+    prove is_worth_inspecting == should_inspect(option, passing)
     plan.push(Step { is_worth_inspecting, is_taken_unseen, lowest_acceptable })
   }
 
@@ -152,6 +162,14 @@ fn plan_backward(options: [Option], fallback: Int?) -> List<Step> {
 }
 
 fn is_better_unseen(option: Option, otherwise: Fraction?, wins_tie: Bool) -> Bool {
+  claim result
+    == (option.can_take_unseen
+      and if wins_tie and as_worth(otherwise) is some(rival) {
+        not is_less(worth_unseen(option), rival)
+      } else {
+        is_less(as_worth(otherwise), worth_unseen(option))
+      })
+
   if not option.can_take_unseen { return false }
   worth = otherwise else return true
   order = option.average().compare(worth)
@@ -223,6 +241,28 @@ pub fn ExpiringSearch.next_action(self) -> Action {
     at < @options.size and @found[at] is not none and not @has_expired(at)
   }
 
+  claim if result is :take_unseen(at) { @can_take_unseen(at) }
+
+  // It doesn't settle for less than the average of an option that could be taken unseen.
+  claim every at, option in @options {
+    if result is not :inspect(_) and @can_take_unseen(at) {
+      not is_less(@worth_of_ending(result), worth_unseen(option))
+    }
+  }
+
+  // What's taken unseen is worth as much as the fallback, and more than the open offer.
+  claim if result is :take_unseen(at) and bar_as_worth(@fallback) is some(fallback) {
+    not is_less(worth_unseen(@options[at]), fallback)
+  }
+
+  claim if result is :take_unseen(taken) {
+    every at, found in @found {
+      if found is some(value) and not @has_expired(at) {
+        not is_as_good(value, worth_unseen(@options[taken]))
+      }
+    }
+  }
+
   // It doesn't settle for less than the fallback, or walk away when there's none.
   claim if result is :choose(at) and @fallback is some(fallback) {
     @found[at] is some(value) and value >= fallback
@@ -244,26 +284,49 @@ pub fn ExpiringSearch.next_action(self) -> Action {
     }
   }
 
-  // Otherwise it asks for the first option to come that's worth inspecting, if there is one.
+  // Otherwise it's about the first option to come that the plan doesn't pass over, if there is one.
   claim if result is :inspect(at) { @plan[at].is_worth_inspecting }
+  claim if result is :take_unseen(at) { @plan[at].is_taken_unseen }
   claim every at, step in @plan {
-    if step.is_worth_inspecting and @found[at] is none and not @has_expired(at) {
-      result is :choose(_) or (result is :inspect(next) and next <= at)
+    if not step.is_passed_over() and @found[at] is none and not @has_expired(at) {
+      result is :choose(_) or (result is :inspect(next) | :take_unseen(next) and next <= at)
     }
   }
 
-  if @accepted_offer() is some(offer) { return :choose(offer.option) }
+  proof nothing_free_is_better(@options, @first_to_come(), @fallback)
+  if @accepted_offer() is some(offer) {
+    proof accepted_beats_averages(@options, @first_to_come(), @fallback, offer.value)
+    return :choose(offer.option)
+  }
+
   for option in @first_to_come()..@options.size {
     if @plan[option].is_worth_inspecting { return :inspect(option) }
+    proof passing_keeps_worth(self, @first_to_come(), option)
     if @plan[option].is_taken_unseen { return :take_unseen(option) }
   }
 
-  proof passing_keeps_worth(self, @first_to_come())
+  proof passing_keeps_worth(self, @first_to_come(), @options.size)
   prove if @latest is some(offer) {
     not is_as_good(offer.value, best_worth(@options, offer.option + 1, @fallback))
   }
 
   :walk_away
+}
+
+spec fn ExpiringSearch.can_take_unseen(self, at: Int) -> Bool {
+  0 <= at < @options.size
+    and @options[at].can_take_unseen
+    and @found[at] is none
+    and not @has_expired(at)
+}
+
+spec fn ExpiringSearch.worth_of_ending(self, action: Action) -> Worth? {
+  match action {
+    :choose(at) if at < @found.size => bar_as_worth(@found[at])
+    :take_unseen(at) if at < @options.size => worth_unseen(@options[at])
+    :walk_away => bar_as_worth(@fallback)
+    else => none
+  }
 }
 
 fn ExpiringSearch.accepted_offer(self) -> Offer? {
@@ -320,6 +383,15 @@ pub fn ExpiringSearch.forecast(self) -> Forecast {
   }
 
   claim if @fallback is none { result.share_of_walking_away() == 0 }
+  claim every at in 0..@options.size {
+    if not @can_take_unseen(at) { result.unseen_share_of(at) == 0 }
+  }
+
+  // All of an option's chance is unseen if that's the plan, and otherwise none of it is.
+  claim every at, step in @plan {
+    result.unseen_share_of(at)
+      == if step.is_taken_unseen and @found[at] is none { result.share_of(at) } else { 0 }
+  }
 
   // Once the advice is to choose, that ending is certain. Until then, each ending has the chance
   // that following the best plan gives it.
@@ -390,6 +462,13 @@ pub fn ExpiringSearch.forecast(self) -> Forecast {
     )
   } by {
     accepting_is_share(self, wins, forecast.total_share(), at)
+  }
+
+  prove every at, step in @plan {
+    forecast.unseen_share_of(at)
+      == if step.is_taken_unseen and at >= @first_to_come() { forecast.share_of(at) } else { 0 }
+  } by {
+    share_is_from_one_win(self, wins, forecast.total_share(), at, @plan.size)
   }
 
   forecast

@@ -21,10 +21,19 @@ pub type Forecast {
   claim @shares.sum(share => share.value()) + @walk_away_share.value() == @total.value()
   claim @total.value() > 0 and @walk_away_share.value() >= 0
   claim every share in @shares { share.value() >= 0 }
+  claim are_parts_of(@unseen_shares, @shares)
+
+internal spec fn are_parts_of(parts: [Integer], shares: [Integer]) -> Bool {
+  parts.size == shares.size and every at, part in parts { 0 <= part.value() <= shares[at].value() }
+}
 
 // For claims, each ending's chance is its share divided by `total_share`.
 pub spec fn Forecast.share_of(self, option: Int) -> Int {
   if 0 <= option < @shares.size { @shares[option].value() } else { 0 }
+}
+
+pub spec fn Forecast.unseen_share_of(self, option: Int) -> Int {
+  if 0 <= option < @unseen_shares.size { @unseen_shares[option].value() } else { 0 }
 }
 
 pub spec fn Forecast.share_of_walking_away(self) -> Int { @walk_away_share.value() }
@@ -43,6 +52,10 @@ internal fn Forecast.of(
   take walk_away_share: Integer,
   take total: Integer,
 ) -> Forecast {
+  proved require shares.sum(share => share.value()) + walk_away_share.value() == total.value()
+  proved require total.value() > 0 and walk_away_share.value() >= 0
+  proved require are_parts_of(unseen_shares, shares)
+
   Forecast { expected_gain, shares, unseen_shares, walk_away_share, total }
 }
 
@@ -87,7 +100,7 @@ internal data Win {
 // outcomes. This is where the cost of inspecting it is charged, for all of its outcomes.
 internal fn Win.on_sight(at: Size, option: Option, accepted: [Outcome]) -> Win {
   claim result.option == at and result.out_of.value() == option.total_weight.value()
-  claim result.weight.value() == accepted.sum(row => row.weight)
+  claim result.weight.value() == accepted.sum(row => row.weight) and not result.is_unseen
   claim result.payoff.value()
     == accepted.sum(row => row.weight * row.value) - option.cost * option.total_weight.value()
 
@@ -124,6 +137,10 @@ internal fn tally(
         + if held is some(offer) and offer.option == option { left } else { 0 }
   }
 
+  claim every option in 0..options.size {
+    result.unseen_share_of(option) == unseen_after(wins, wins.size, whole, option)
+  }
+
   claim result.share_of_walking_away() == if held is none { left } else { 0 }
   claim if held is none and fallback is none { left == 0 }
   claim result.expected_gain.denominator().value() == whole
@@ -146,6 +163,11 @@ internal fn tally(
       share.value() == share_after(wins, at, total.value(), option)
     }
 
+    invariant every option, share in unseen_shares {
+      share.value() == unseen_after(wins, at, total.value(), option)
+    }
+
+    invariant are_parts_of(unseen_shares, shares)
     invariant if at > 0 and is_certain(wins[at - 1]) { undecided.value() == 0 }
     invariant shares.size == options.size
     invariant shares.sum(share => share.value()) + undecided.value() == total.value()

@@ -5,15 +5,12 @@
 import big { Integer }
 import ./forecast { Forecast, Win, cost_so_far, is_certain, no_win_no_share, spent, tally }
 import ./fraction { Fraction }
-import ./lookahead { Candidate, best_plan }
-import ./option { Option, is_worth_inspecting }
+import ./lookahead { Candidate, best_plan, max_candidates }
+import ./option { Option, is_worth_inspecting, reached_averages_are_lower }
 import ./playout { play_out }
 import ./search { Action, NothingToChoose, Offer, RecordError, check_uninspected }
 
 part proofs/order
-
-// With a marked option, each further option doubles the work of finding the best plan.
-const max_options_if_marked = 12
 
 pub data TooManyOptions { count: Size, limit: Size }
 
@@ -44,12 +41,13 @@ pub type LastingSearch {
   claim @next == @order.size or @found[@order[@next]] is none
   claim is_leader(@leader, @found, @fallback)
   claim @has_marks == any option in @options { option.can_take_unseen }
-  claim not @has_marks or @options.size <= max_options_if_marked
+  claim not @has_marks or @options.size <= max_candidates
 
 // Whether the order has every option, no threshold in it is below a later one, and options with
 // equal thresholds are as they were listed.
 spec fn is_threshold_order(order: [Size], options: [Option]) -> Bool {
-  (every option in order { option < options.size })
+  order.size == options.size
+    and (every option in order { option < options.size })
     and (every option in 0..options.size { order.has(option) })
     and is_falling(order, options)
 }
@@ -105,8 +103,8 @@ pub fn LastingSearch.new(take options: List<Option>, fallback: Int?) -> LastingS
   if options.is_empty() and fallback is none { fail NothingToChoose {} }
 
   has_marks = options.any(option => option.can_take_unseen)
-  if has_marks and options.size > max_options_if_marked {
-    fail TooManyOptions { count: options.size, limit: max_options_if_marked }
+  if has_marks and options.size > max_candidates {
+    fail TooManyOptions { count: options.size, limit: max_candidates }
   }
 
   order = by_falling_threshold(options)
@@ -149,34 +147,53 @@ fn LastingSearch.would_lead(self, value: Int) -> Bool {
 pub fn LastingSearch.next_action(self) -> Action {
   claim never panics
 
-  // It stops exactly when the best value in hand reaches every remaining threshold.
-  claim (result is not :inspect(_)) == every at, option in @options {
-    @found[at] is not none or (@in_hand() is some(best) and option.threshold.is_reached_by(best))
+  // It settles for what's in hand exactly when that reaches every remaining threshold, and every
+  // remaining marked option's average.
+  spec settles = result is :choose(_) | :walk_away
+  claim settles == every at, option in @options {
+    @found[at] is not none
+      or (@in_hand() is some(best)
+        and option.threshold.is_reached_by(best)
+        and not (option.can_take_unseen and option.averages_above(best)))
   }
 
-  // It never leaves an inspection that would pay for itself.
-  claim if result is not :inspect(_) and @in_hand() is some(best) {
+  // It never settles for that while an inspection would pay for itself.
+  claim if settles and @in_hand() is some(best) {
     every at, option in @options {
       @found[at] is not none or not is_worth_inspecting(option.cost, option.outcomes, best)
     }
   }
 
-  // What it asks for is new, would pay for itself, and has the highest threshold that remains.
+  // What it asks for is new, and would pay for itself.
   claim if result is :inspect(next) { next < @options.size and @found[next] is none }
   claim if result is :inspect(next) and @in_hand() is some(best) {
     is_worth_inspecting(@options[next].cost, @options[next].outcomes, best)
   }
 
-  claim if result is :inspect(next) {
+  // Unless a marked average beats what's in hand, it has the highest threshold that remains.
+  spec marks_matter = any at in 0..@options.size { @beats_hand_unseen(at) }
+  claim if result is :inspect(next) and not marks_matter {
     every at, option in @options {
       @found[at] is not none or not @options[next].threshold.is_below(option.threshold)
     }
   }
 
   // Of those with that threshold, it's the first that was listed.
-  claim if result is :inspect(next) {
+  claim if result is :inspect(next) and not marks_matter {
     every at in 0..next {
       @found[at] is not none or @options[at].threshold.is_below(@options[next].threshold)
+    }
+  }
+
+  // What it takes unseen is marked and uninspected, and its average beats what's in hand. No other
+  // such option has a higher average, and of those with the same, it's the first that was listed.
+  claim if result is :take_unseen(taken) { @beats_hand_unseen(taken) }
+  claim if result is :take_unseen(taken) {
+    every at, option in @options {
+      if @can_take_unseen(at) {
+        not option.has_higher_average(@options[taken])
+          and (at >= taken or @options[taken].has_higher_average(option))
+      }
     }
   }
 
@@ -202,7 +219,10 @@ pub fn LastingSearch.next_action(self) -> Action {
   if @has_better_unseen() {
     candidates = @candidates()
     return match best_plan(candidates, @in_hand()).first_move() {
-      :take_unseen(place) => :take_unseen(candidates[place].at)
+      :take_unseen(place) => {
+        proof reached_averages_are_lower(@options, candidates[place].option, @in_hand())
+        :take_unseen(candidates[place].at)
+      }
       :inspect(place) => :inspect(candidates[place].at)
       :settle => panic("taking an option unseen beats what's in hand")
     }
@@ -218,11 +238,24 @@ fn LastingSearch.is_pointless(self, option: Size) -> Bool {
 
 // What's in hand only gets better, so once this is false, the marks make no more difference.
 fn LastingSearch.has_better_unseen(self) -> Bool {
+  claim result == any at in 0..@options.size { @beats_hand_unseen(at) }
+
   @has_marks and @order.any(at => @is_better_unseen(at))
+}
+
+spec fn LastingSearch.can_take_unseen(self, at: Int) -> Bool {
+  0 <= at < @options.size and @options[at].can_take_unseen and @found[at] is none
+}
+
+spec fn LastingSearch.beats_hand_unseen(self, at: Int) -> Bool {
+  @can_take_unseen(at) and @options[at].averages_above(@leader?.value else @fallback)
 }
 
 // Whether an option can be taken unseen, for more than what's in hand.
 fn LastingSearch.is_better_unseen(self, at: Size) -> Bool {
+  proved require at < @options.size
+  claim result == @beats_hand_unseen(at)
+
   option = @options[at]
   option.can_take_unseen
     and @found[at] is none
@@ -230,16 +263,36 @@ fn LastingSearch.is_better_unseen(self, at: Size) -> Bool {
 }
 
 fn LastingSearch.candidates(self) -> List<Candidate> {
+  claim result.size <= @options.size and every each in result { @is_candidate(each) }
+  claim every at in 0..@options.size {
+    if @beats_hand_unseen(at) {
+      any each in result { each.at == at }
+    }
+  }
+
   var candidates = List<Candidate>()
-  for at in @order {
+  for done, at in @order {
+    invariant candidates.size <= done and every each in candidates { @is_candidate(each) }
+    invariant every earlier in @order[..done] {
+      if @beats_hand_unseen(earlier) {
+        any each in candidates { each.at == earlier }
+      }
+    }
+
     if @is_better_unseen(at) or (@found[at] is none and not @is_pointless(at)) {
-      option = @options[at]
-      leading_rows = option.top_outcomes(value => @would_lead(value))
-      candidates.push(Candidate { at, option, average: option.average(), leading_rows })
+      candidates.push(Candidate(at, @options[at], value => @would_lead(value)))
     }
   }
 
   candidates
+}
+
+spec fn LastingSearch.is_candidate(self, each: Candidate) -> Bool {
+  (@is_contending(each.at) or @beats_hand_unseen(each.at))
+    and identical(each.option, @options[each.at])
+    and (@leader is not none
+      or @fallback is not none
+      or each.leading_count == each.option.outcomes.size)
 }
 
 // Records what an inspection found. The option needn't be the one that was advised, and the value
@@ -284,9 +337,14 @@ pub fn LastingSearch.forecast(self) -> Forecast {
   claim result.option_count() == @options.size
 
   // An ending that can't happen has no chance: choosing an offer that's been beaten or an option
-  // that isn't worth inspecting, or walking away from an offer that's as good as the fallback.
+  // that's worth neither inspecting nor taking unseen, taking one unseen that's unmarked or
+  // inspected, or walking away from an offer that's as good as the fallback.
   claim every at in 0..@options.size {
     if not @can_still_win(at) { result.share_of(at) == 0 }
+  }
+
+  claim every at in 0..@options.size {
+    if not @can_take_unseen(at) { result.unseen_share_of(at) == 0 }
   }
 
   claim if @fallback is none
@@ -294,10 +352,10 @@ pub fn LastingSearch.forecast(self) -> Forecast {
     result.share_of_walking_away() == 0
   }
 
-  // Once the advice is to stop, that ending is certain, and so is the gain.
+  // Once the advice is to settle for what's in hand, that ending is certain, and so is the gain.
   claim if @next_action() is :choose(at) { result.share_of(at) == result.total_share() }
   claim if @next_action() is :walk_away { result.share_of_walking_away() == result.total_share() }
-  claim if @next_action() is not :inspect(_) and @in_hand() is some(best) {
+  claim if @next_action() is :choose(_) | :walk_away and @in_hand() is some(best) {
     result.expected_gain.numerator().value()
       == (best - spent(@options, @found)) * result.expected_gain.denominator().value()
   }
@@ -309,7 +367,10 @@ pub fn LastingSearch.forecast(self) -> Forecast {
 
   var contenders = List<Contender>()
   for done, option in @order[@next..] {
-    invariant every each in contenders { @is_contending(each.win.option) }
+    invariant every each in contenders {
+      @is_contending(each.win.option) and not each.win.is_unseen
+    }
+
     invariant if done > 0 and @in_hand() is none {
       any each in contenders { is_certain(each.win) }
     }
@@ -337,7 +398,7 @@ pub fn LastingSearch.forecast(self) -> Forecast {
 }
 
 spec fn LastingSearch.can_still_win(self, at: Int) -> Bool {
-  @is_contending(at) or (@leader is some(offer) and offer.option == at)
+  @is_contending(at) or @beats_hand_unseen(at) or (@leader is some(offer) and offer.option == at)
 }
 
 // Whether an option is yet to be inspected, and would pay for that.
@@ -363,7 +424,11 @@ fn Contender.beats(self, other: Contender) -> Bool {
 fn LastingSearch.add_contenders(self, at: Size, edit contenders: List<Contender>) {
   spec earlier = old contenders
   claim contenders.size > earlier.size and every index, each in contenders {
-    if index < earlier.size { identical(each, earlier[index]) } else { each.win.option == at }
+    if index < earlier.size {
+      identical(each, earlier[index])
+    } else {
+      each.win.option == at and not each.win.is_unseen
+    }
   }
 
   claim if @in_hand() is none { is_certain(contenders[contenders.size - 1].win) }

@@ -8,17 +8,37 @@
 
 import big { Integer }
 import ./fraction { Fraction }
-import ./option { Option, Outcome, times_weight }
+import ./option { Option, Outcome, reached_average_is_lower, times_weight }
+
+part proofs/lookahead
+
+// Each further candidate doubles the work.
+internal const max_candidates = 12
 
 // An uninspected option that the search could still end with. Candidates are listed in the order in
 // which they win a tie to be inspected, and a candidate's place is its position in that list.
-internal data Candidate {
+internal type Candidate {
   // Its position among the search's options.
-  at: Size,
-  option: read Option,
+  pub readonly at: Size,
+  pub readonly option: read Option,
   average: Fraction,
-  // The rows that would take the lead from what's in hand, with the highest value first.
-  leading_rows: [Outcome],
+  // How many of its rows would take the lead from what's in hand.
+  pub readonly leading_count: Size,
+}
+  claim @average.numerator().value() == @option.outcomes.sum(row => row.weight * row.value)
+  claim @average.denominator().value() == @option.total_weight.value()
+  claim @leading_count <= @option.outcomes.size
+
+internal fn Candidate.new(at: Size, option: Option, would_lead: fn(Int) -> Bool) -> Candidate {
+  leading_count = option.top_outcomes(would_lead).size
+  Candidate { at, option, average: option.average(), leading_count }
+}
+
+internal fn Candidate.leading_rows(self) -> [Outcome] {
+  claim every row in result { row.weight > 0 }
+  claim result.sum(row => row.weight) <= @option.total_weight.value()
+
+  @option.outcomes[..@leading_count]
 }
 
 // Some of the candidates, with a bit for each place. It's also an index into lists of all subsets.
@@ -29,6 +49,55 @@ internal fn without(subset: Subset, place: Size) -> Subset { subset - (1 << plac
 
 // To settle is to end with what's in hand. A place is kept in a byte, as there are many moves.
 internal type Move = settle | take_unseen(u8) | inspect(u8)
+
+// What's proved of each move. That it's the best one is only tested.
+internal spec fn is_sensible(
+  move: Move,
+  candidates: [Candidate],
+  subset: Subset,
+  in_hand: Int?,
+) -> Bool {
+  match move {
+    :settle => every place, each in candidates {
+      not (can_take(candidates, subset, place) and each.option.averages_above(in_hand))
+    }
+    :take_unseen(place) => is_best_to_take(place, candidates, subset, candidates.size)
+      and candidates[place].option.averages_above(in_hand)
+    :inspect(place) => place < candidates.size
+      and not (in_hand is some(value) and candidates[place].option.threshold.is_reached_by(value))
+  }
+}
+
+internal spec fn can_take(candidates: [Candidate], subset: Subset, place: Int) -> Bool {
+  0 <= place < min(candidates.size, max_candidates)
+    and is_member(subset, place)
+    and candidates[place].option.can_take_unseen
+}
+
+// Whether it has the highest average of those before `end` that can be taken, and wins any tie.
+internal spec fn is_best_to_take(
+  place: Int,
+  candidates: [Candidate],
+  subset: Subset,
+  end: Int,
+) -> Bool {
+  can_take(candidates, subset, place) and every other in 0..end {
+    not (can_take(candidates, subset, other) and candidates[other].outranks(candidates[place]))
+  }
+}
+
+internal spec fn Candidate.outranks(self, other: Candidate) -> Bool {
+  @option.has_higher_average(other.option)
+    or (@at < other.at and not other.option.has_higher_average(@option))
+}
+
+internal spec fn takes_only_marked(moves: [Move], candidates: [Candidate]) -> Bool {
+  every move in moves {
+    if move is :take_unseen(place) {
+      place < candidates.size and candidates[place].option.can_take_unseen
+    }
+  }
+}
 
 // The best move for each subset of the candidates that could be left.
 internal data Plan {
@@ -67,10 +136,21 @@ type Prospect {
 }
 
 internal fn best_plan(candidates: [Candidate], in_hand: Int?) -> Plan {
+  proved require 0 < candidates.size <= max_candidates
+  claim never panics
+  claim result.moves.size == 1 << candidates.size and result.scale.value() > 0
+  claim every place in 0..candidates.size { is_member(result.moves.size - 1, place) }
+  claim is_sensible(result.first_move(), candidates, result.moves.size - 1, in_hand)
+  claim takes_only_marked(result.moves, candidates)
+  claim every moves in result.later_moves { takes_only_marked(moves, candidates) }
+
   stocks = List<Stock>.filled_by(1 << candidates.size, subset => Stock.of(candidates, subset))
   var prospects = candidates.map(candidate => Prospect.of(candidate, stocks))
   var later_moves = List<List<Move>>()
   while prospects.filter_map(prospect => prospect.rows.first()?.value).max() is some(value) {
+    invariant are_prospects(prospects, candidates)
+    invariant every moves in later_moves { takes_only_marked(moves, candidates) }
+
     choices = best_choices(candidates, stocks, prospects, value)
     later_moves.push(choices.map(choice => choice.move))
     for place, edit prospect in prospects { prospect.add_rows(place, value, choices) }
@@ -78,11 +158,18 @@ internal fn best_plan(candidates: [Candidate], in_hand: Int?) -> Plan {
 
   choices = best_choices(candidates, stocks, prospects, in_hand)
   all = stocks.size - 1
+  prove every place in 0..candidates.size { is_member(all, place) } by {
+    last_subset_has_all(candidates.size, place)
+  }
+
   worth = choices[all].worth else panic("a candidate can be chosen")
   Plan { moves: choices.map(choice => choice.move), later_moves, worth, scale: stocks[all].scale }
 }
 
 fn Stock.of(candidates: [Candidate], subset: Subset) -> Stock {
+  proved require candidates.size <= max_candidates
+  claim is_stock(result, candidates, subset)
+
   scale = scaled(Integer.from_int(1), candidates, subset)
   place = best_to_take(candidates, subset) else return Stock { scale, best_unseen: none }
   worth = scaled(candidates[place].average.numerator(), candidates, without(subset, place))
@@ -90,7 +177,10 @@ fn Stock.of(candidates: [Candidate], subset: Subset) -> Stock {
 }
 
 // Multiplies a number by the total weight of each member.
-internal fn scaled(take number: Integer, candidates: [Candidate], subset: Subset) -> Integer {
+fn scaled(take number: Integer, candidates: [Candidate], subset: Subset) -> Integer {
+  proved require candidates.size <= max_candidates
+  claim if (old number).value() > 0 { result.value() > 0 }
+
   for place, candidate in candidates {
     if is_member(subset, place) { number = times_weight(number, candidate.option.total_weight) }
   }
@@ -100,10 +190,16 @@ internal fn scaled(take number: Integer, candidates: [Candidate], subset: Subset
 
 // Returns the place of the marked member with the highest average, or in a tie, the first listed.
 fn best_to_take(candidates: [Candidate], subset: Subset) -> Size? {
+  proved require candidates.size <= max_candidates
+  claim is_best_if_any(result, candidates, subset, candidates.size)
+
   var best: Size? = none
   for place, candidate in candidates {
+    invariant is_best_if_any(best, candidates, subset, place)
+
     if not is_member(subset, place) or not candidate.option.can_take_unseen { continue }
     if best is some(rival) and not candidate.is_better_unseen(candidates[rival]) { continue }
+    proof if best is some(rival) { outranks_the_rest(candidates, candidate, candidates[rival]) }
     best = place
   }
 
@@ -111,6 +207,8 @@ fn best_to_take(candidates: [Candidate], subset: Subset) -> Size? {
 }
 
 fn Candidate.is_better_unseen(self, other: Candidate) -> Bool {
+  claim result == @outranks(other)
+
   order = times_weight(@average.numerator(), other.option.total_weight)
     .compare(times_weight(other.average.numerator(), @option.total_weight))
   order > 0 or (order == 0 and @at < other.at)
@@ -118,16 +216,23 @@ fn Candidate.is_better_unseen(self, other: Candidate) -> Bool {
 
 // This starts with a value in hand that no row beats.
 fn Prospect.of(candidate: Candidate, stocks: [Stock]) -> Prospect {
+  claim result.is_in_range() and result.winning_worths.size == stocks.size
+
   weight = candidate.option.total_weight
   cost = candidate.option.cost
   winning_worths = stocks.map(stock => times_weight(stock.scale, weight).mul_int(-cost))
-  Prospect { rows: candidate.leading_rows, losing_weight: weight, winning_worths }
+  Prospect { rows: candidate.leading_rows(), losing_weight: weight, winning_worths }
 }
 
 // Counts the rows that have this value as winning. The choices are the best with that value in
 // hand.
 fn Prospect.add_rows(edit self, place: Size, value: Int, choices: [Choice]) {
+  proved require @is_in_range() and @winning_worths.size == choices.size and place < max_candidates
+  claim @is_in_range() and @winning_worths.size == choices.size
+
   while @rows.first() is some(row) and row.value == value {
+    invariant @is_in_range() and @winning_worths.size == choices.size
+
     for rest, edit total in @winning_worths {
       if not is_member(rest, place) and choices[rest].worth is some(worth) {
         total = total.add(worth.mul_int(row.weight))
@@ -147,12 +252,27 @@ fn best_choices(
   prospects: [Prospect],
   in_hand: Int?,
 ) -> List<Choice> {
+  proved require are_prospects(prospects, candidates) and stocks.size == 1 << candidates.size
+  proved require every subset, stock in stocks { is_stock(stock, candidates, subset) }
+  claim result.size == stocks.size
+  claim every subset, choice in result { is_sensible(choice.move, candidates, subset, in_hand) }
+  claim every subset, choice in result {
+    if candidates.size > 0 and is_member(subset, 0) { choice.worth is not none }
+  }
+
   // From its threshold up, a plan that inspects an option does no better than one that ignores it.
   is_pointless = candidates.map(each => in_hand is some(value) and each.option.is_pointless(value))
   is_reached = candidates.map(each => in_hand is some(value) and each.average.is_at_most(value))
 
   var choices = List<Choice>()
   for subset, stock in stocks {
+    invariant choices.size == subset
+    invariant every done, choice in choices { is_sensible(choice.move, candidates, done, in_hand) }
+    invariant every done, choice in choices {
+      if candidates.size > 0 and is_member(done, 0) { choice.worth is not none }
+    }
+
+    proof best_average_decides(stock, candidates, subset, in_hand)
     var best = if stock.best_unseen is some(unseen) and not is_reached[unseen.place] {
       Choice { move: :take_unseen(unseen.place), worth: unseen.worth }
     } else {
@@ -160,6 +280,11 @@ fn best_choices(
     }
 
     for place, prospect in prospects {
+      invariant is_sensible(best.move, candidates, subset, in_hand)
+      invariant if in_hand is not none or (place > 0 and is_member(subset, 0)) {
+        best.worth is not none
+      }
+
       if not is_member(subset, place) or is_pointless[place] { continue }
       rest = without(subset, place)
       worth = prospect.worth(rest, choices[rest])
@@ -175,6 +300,8 @@ fn best_choices(
 
 // With nothing in hand no row loses, so it doesn't matter if there's nothing to do after a loss.
 fn Prospect.worth(self, rest: Subset, after_losing: Choice) -> Integer {
+  proved require @is_in_range()
+
   worth = after_losing.worth else return @winning_worths[rest]
   @winning_worths[rest].add(times_weight(worth, @losing_weight))
 }

@@ -3,7 +3,7 @@
 import big { Integer }
 import ./fraction { Fraction }
 
-part proofs/threshold
+part proofs/average, proofs/threshold
 
 // One row of an option's table. Its chance is its weight divided by the table's total weight.
 pub data Outcome { value: Int, weight: Int }
@@ -34,6 +34,7 @@ pub type Option {
   claim @cost >= 0 and @outcomes.size > 0 and is_descending(@outcomes)
   claim every outcome in @outcomes { outcome.weight > 0 }
   claim @total_weight.value() == @outcomes.sum(row => row.weight)
+  claim 0 < @total_weight.value() < 1 << 120
   claim is_threshold(@threshold, @cost, @outcomes)
   claim @threshold.is_short()
   claim every in_hand: Int {
@@ -90,6 +91,7 @@ pub fn Option.new(cost: Int, table: [Outcome], can_take_unseen: Bool = false) ->
   outcomes.sort_with((a, b) => a.value > b.value)
 
   total_weight = weight_of(outcomes)
+  proof weight_is_bounded(outcomes)
   threshold = find_threshold(outcomes, cost)
   proof same_distribution(
     table,
@@ -117,6 +119,17 @@ pub fn Option.average(self) -> Fraction {
   Fraction.of(total, @total_weight)
 }
 
+// Whether its average is more than what's in hand. Having nothing is worse than any average.
+pub spec fn Option.averages_above(self, in_hand: Int?) -> Bool {
+  value = in_hand else return true
+  @outcomes.sum(row => row.weight * row.value) > value * @outcomes.sum(row => row.weight)
+}
+
+pub spec fn Option.has_higher_average(self, other: Option) -> Bool {
+  @outcomes.sum(row => row.weight * row.value) * other.outcomes.sum(row => row.weight)
+    > other.outcomes.sum(row => row.weight * row.value) * @outcomes.sum(row => row.weight)
+}
+
 // Whether inspecting this option isn't worth its cost to someone who has this value in hand.
 pub fn Option.is_pointless(self, in_hand: Int) -> Bool {
   claim result == not is_worth_inspecting(@cost, @outcomes, in_hand)
@@ -141,6 +154,9 @@ internal fn weight_of(outcomes: [Outcome]) -> Integer {
 // Multiplies a number by a sum of one table's weights. Advice uses this in place of `Integer.mul`,
 // which is recursive, and so can't be proved never to panic.
 internal fn times_weight(number: Integer, weight: Integer) -> Integer {
+  proved require 0 <= weight.value() < 1 << 120
+  claim result.value() == number.value() * weight.value()
+
   if weight.to_int() is some(small) { return number.mul_int(small) }
 
   wide = weight.to_i128() else panic("a table's weights add up to less than 2^120")

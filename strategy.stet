@@ -1,7 +1,10 @@
 // Every way to go through offers that expire, and the rule that none beats working backward. This
 // is what makes `best_worth` the right thing for the search's claims to rest on.
 
-import ./backward { Worth, best_worth, better_of_each, worth_of_inspecting }
+import ./backward {
+  Worth, best_is_highest, best_worth, better_of_each, worth_of_inspecting, worth_unseen,
+  worths_are_ordered,
+}
 import ./option { Option, Outcome }
 
 part proofs/optimal
@@ -9,7 +12,7 @@ part proofs/optimal
 // What to do at the next option. To settle is to take the better of the open offer and the
 // fallback. After an inspection, there's a strategy for each row of the table, so a strategy may
 // depend on all that it has seen.
-pub spec type Strategy = settle | pass_over(Strategy) | inspect(List<Strategy>)
+pub spec type Strategy = settle | take_unseen | pass_over(Strategy) | inspect(List<Strategy>)
 
 // Whether it keeps to the options that there are, and always ends with something to settle for.
 pub spec fn can_follow(
@@ -23,6 +26,7 @@ pub spec fn can_follow(
   if not 0 <= at < options.size { return strategy is :settle and has_something }
   match strategy {
     :settle => has_something
+    :take_unseen => options[at].can_take_unseen
     :pass_over(rest) => can_follow(rest, options, at + 1, has_something)
     :inspect(replies) => replies.size == options[at].outcomes.size
       and every reply in replies { can_follow(reply, options, at + 1, true) }
@@ -52,6 +56,7 @@ pub spec fn gain_of(
   table = options[at].outcomes
   match strategy {
     :settle => (in_hand else 0) * scale_from(options, at)
+    :take_unseen => table.sum(row => row.weight * row.value) * scale_from(options, at + 1)
     :pass_over(rest) =>
       table.sum(row => row.weight) * gain_of(rest, options, at + 1, in_hand, fallback)
     :inspect(replies) => {
@@ -90,6 +95,7 @@ pub proof fn no_strategy_gains_more(
     table = options[at].outcomes
     match strategy {
       :settle => {}
+      :take_unseen => taking_is_within(options, at, fallback)
       :pass_over(rest) => {
         no_strategy_gains_more(rest, options, at + 1, in_hand, fallback)
         passing_is_within(

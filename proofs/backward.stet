@@ -22,3 +22,67 @@ pub proof fn split_by_acceptance(table: [Outcome], going_on: Worth) {
 
   if table.size > 0 { split_by_acceptance(table[..table.size - 1], going_on) }
 }
+
+// Worths are in one order.
+pub proof fn worths_are_ordered(a: Worth?, b: Worth, c: Worth) {
+  require b.denominator > 0 and c.denominator > 0 and if a is some(known) { known.denominator > 0 }
+  claim if is_less(a, b) { is_less(a, c) or is_less(c, b) }
+}
+
+// What working backward gives is at least the worth of each thing that can be done at an option.
+pub proof fn best_is_highest(options: [Option], at: Int, fallback: Int?) {
+  require 0 <= at < options.size
+
+  spec best = best_worth(options, at, fallback)
+  spec going_on = best_worth(options, at + 1, fallback)
+  claim if going_on is some(worth) { not is_less(best, worth) }
+  claim not is_less(best, worth_of_inspecting(options[at], going_on))
+  claim if options[at].can_take_unseen { not is_less(best, worth_unseen(options[at])) }
+
+  inspecting = worth_of_inspecting(options[at], going_on)
+  worths_are_ordered(going_on, inspecting, worth_unseen(options[at]))
+  worths_are_ordered(going_on, worth_unseen(options[at]), inspecting)
+}
+
+// Going on is worth at least what it is from any later option.
+pub proof fn earlier_is_no_worse(
+  options: [Option],
+  from: Int,
+  at: Int,
+  fallback: Int?,
+  bar: Worth,
+) {
+  require 0 <= from <= at <= options.size and bar.denominator > 0
+  require not is_less(best_worth(options, at, fallback), bar)
+  decreases at - from
+  claim not is_less(best_worth(options, from, fallback), bar)
+
+  if from < at {
+    earlier_is_no_worse(options, from + 1, at, fallback, bar)
+    best_is_highest(options, from, fallback)
+    if best_worth(options, from + 1, fallback) is some(going_on) {
+      worths_are_ordered(best_worth(options, from, fallback), bar, going_on)
+    }
+  }
+}
+
+// Going on is worth at least the fallback, and each average that can still be had.
+pub proof fn nothing_free_is_better(options: [Option], from: Int, fallback: Int?) {
+  require 0 <= from <= options.size
+
+  spec best = best_worth(options, from, fallback)
+  claim if fallback is some(value) {
+    not is_less(best, Worth { numerator: value, denominator: 1 })
+  }
+
+  claim every at in from..options.size {
+    if options[at].can_take_unseen { not is_less(best, worth_unseen(options[at])) }
+  } by {
+    best_is_highest(options, at, fallback)
+    earlier_is_no_worse(options, from, at, fallback, worth_unseen(options[at]))
+  }
+
+  if best_worth(options, options.size, fallback) is some(last) {
+    earlier_is_no_worse(options, from, options.size, fallback, last)
+  }
+}

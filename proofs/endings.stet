@@ -2,17 +2,17 @@
 
 part of expiring
 
-// How many options the plan inspects from the first to come up to `at`, which is where the Win of
-// option `at` is in the list.
+// How many options the plan doesn't pass over from the first to come up to `at`, which is where the
+// Win of option `at` is in the list.
 spec fn ExpiringSearch.wins_before(self, at: Int) -> Int {
   decreases at
   claim result >= 0
 
   if not @first_to_come() < at <= @plan.size { return 0 }
-  @wins_before(at - 1) + if @plan[at - 1].is_worth_inspecting { 1 } else { 0 }
+  @wins_before(at - 1) + if @plan[at - 1].is_passed_over() { 0 } else { 1 }
 }
 
-// Whether the list begins with a Win for each option before `end` that the plan inspects.
+// Whether the list begins with a Win for each option before `end` that isn't passed over.
 spec fn ExpiringSearch.has_wins(self, wins: [Win], end: Int) -> Bool {
   end <= @plan.size and every at in @first_to_come()..end {
     if @plan[at].is_worth_inspecting {
@@ -23,6 +23,10 @@ spec fn ExpiringSearch.has_wins(self, wins: [Win], end: Int) -> Bool {
           @options[at],
           best_worth(@options, at + 1, @fallback),
         )
+    } else if @plan[at].is_taken_unseen {
+      @wins_before(at) < wins.size and is_unseen_win(wins[@wins_before(at)], at, @options[at])
+    } else {
+      true
     }
   }
 }
@@ -76,9 +80,16 @@ proof fn share_is_from_one_win(
   require search.is_tallied(wins, total) and search.first_to_come() <= end <= search.plan.size
   decreases end
   claim share_after(wins, search.wins_before(end), total, option)
-    == if search.first_to_come() <= option < end and search.plan[option].is_worth_inspecting {
+    == if search.first_to_come() <= option < end and not search.plan[option].is_passed_over() {
       unit_of(wins, search.wins_before(option), total)
         * wins[search.wins_before(option)].weight.value()
+    } else {
+      0
+    }
+
+  claim unseen_after(wins, search.wins_before(end), total, option)
+    == if search.first_to_come() <= option < end and search.plan[option].is_taken_unseen {
+      share_after(wins, search.wins_before(end), total, option)
     } else {
       0
     }
@@ -95,8 +106,8 @@ proof fn accepting_is_share(search: ExpiringSearch, wins: [Win], total: Int, at:
   )
 
   share_is_from_one_win(search, wins, total, at, search.plan.size)
+  if at >= search.first_to_come() { reaching_is_undecided(search, wins, total, at) }
   if at >= search.first_to_come() and search.plan[at].is_worth_inspecting {
-    reaching_is_undecided(search, wins, total, at)
     index = search.wins_before(at)
     win = wins[index]
     reaching = chance_of_reaching(search.options, search.first_to_come(), at, search.fallback)
@@ -141,6 +152,14 @@ proof fn rest_of_gain(search: ExpiringSearch, wins: [Win], total: Int, at: Int) 
         == unit * (win.out_of.value() - win.weight.value())
       prove search.gain_from(wins, total, at)
         == unit * win.payoff.value() + search.gain_from(wins, total, at + 1)
+    } else if search.plan[at].is_taken_unseen {
+      index = search.wins_before(at)
+      unit = unit_of(wins, index, total)
+      prove best_worth(search.options, at, search.fallback) == worth_of_win(wins[index], none)
+      prove undecided_after(wins, index, total) == unit * wins[index].out_of.value()
+      prove undecided_after(wins, index + 1, total) == 0
+      prove search.gain_from(wins, total, at + 1) == 0
+      prove search.gain_from(wins, total, at) == unit * wins[index].payoff.value()
     }
   }
 }

@@ -15,6 +15,36 @@ proof fn worth_never_falls(gain: Int, scale: Int, options: [Option], at: Int, fa
   require scale > 0 and 0 <= at < options.size
   require is_within(gain, scale, none, best_worth(options, at + 1, fallback))
   claim is_within(gain, scale, none, best_worth(options, at, fallback))
+
+  best_is_highest(options, at, fallback)
+  if best_worth(options, at + 1, fallback) is some(going_on) {
+    within_higher(gain, scale, going_on, best_worth(options, at, fallback))
+  }
+}
+
+proof fn within_higher(gain: Int, scale: Int, lower: Worth, higher: Worth?) {
+  require scale > 0 and lower.denominator > 0 and is_at_most(gain, scale, lower)
+  require higher is some(worth)
+    and worth.denominator > 0
+    and is_at_most(lower.numerator, lower.denominator, worth)
+  claim is_within(gain, scale, none, higher)
+
+  worths_are_ordered(higher, Worth { numerator: gain, denominator: scale }, lower)
+}
+
+proof fn taking_is_within(options: [Option], at: Int, fallback: Int?) {
+  require 0 <= at < options.size and options[at].can_take_unseen
+
+  spec gain = worth_unseen(options[at]).numerator * scale_from(options, at + 1)
+  claim is_within(gain, scale_from(options, at), none, best_worth(options, at, fallback))
+
+  best_is_highest(options, at, fallback)
+  within_higher(
+    gain,
+    scale_from(options, at),
+    worth_unseen(options[at]),
+    best_worth(options, at, fallback),
+  )
 }
 
 proof fn fallback_is_within(options: [Option], at: Int, fallback: Int?) {
@@ -115,6 +145,13 @@ proof fn inspecting_is_within(gains: [Int], options: [Option], at: Int, fallback
   replies_are_bounded(option.outcomes, gains, gains.size, scale, fallback, going_on)
   found = weighted(option.outcomes, gains, gains.size)
   inspection_is_bounded(option, found, scale, going_on)
+  best_is_highest(options, at, fallback)
+  within_higher(
+    found - option.cost * scale_from(options, at),
+    scale_from(options, at),
+    worth_of_inspecting(option, going_on),
+    best_worth(options, at, fallback),
+  )
 }
 
 proof fn inspection_is_bounded(option: Option, found: Int, scale: Int, going_on: Worth?) {

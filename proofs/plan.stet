@@ -19,9 +19,17 @@ spec fn is_win_from(win: Win, at: Int, option: Option, bar: Int?) -> Bool {
 spec fn is_win_over(win: Win, at: Int, option: Option, going_on: Worth?) -> Bool {
   weight = option.outcomes.sum(row => row.weight)
   win.option == at
+    and not win.is_unseen
     and win.out_of.value() == weight
     and win.weight.value() == accepted_weight(option.outcomes, going_on)
     and win.payoff.value() == accepted_value(option.outcomes, going_on) - option.cost * weight
+}
+
+spec fn is_unseen_win(win: Win, at: Int, option: Option) -> Bool {
+  win.option == at
+    and win.is_unseen
+    and is_certain(win)
+    and worth_of_win(win, none) == worth_unseen(option)
 }
 
 // What it's worth to try for a Win, and go on if it doesn't come true.
@@ -65,12 +73,25 @@ proof fn surplus_decides(win: Win, going_on: Worth) {
     == (going_on.denominator * win.payoff.value() > going_on.numerator * win.weight.value())
 }
 
-// If nothing from some option on is worth inspecting, going on is worth just the fallback.
-proof fn passing_keeps_worth(search: ExpiringSearch, from: Int) {
-  require 0 <= from <= search.plan.size
-  require every at in from..search.plan.size { not search.plan[at].is_worth_inspecting }
-  decreases search.plan.size - from
-  claim best_worth(search.options, from, search.fallback) == bar_as_worth(search.fallback)
+// Passing over the options that the plan does leaves going on worth the same.
+proof fn passing_keeps_worth(search: ExpiringSearch, from: Int, end: Int) {
+  require 0 <= from <= end <= search.plan.size
+  require every at in from..end { search.plan[at].is_passed_over() }
+  decreases end - from
+  claim best_worth(search.options, from, search.fallback)
+    == best_worth(search.options, end, search.fallback)
 
-  if from < search.plan.size { passing_keeps_worth(search, from + 1) }
+  if from < end { passing_keeps_worth(search, from + 1, end) }
+}
+
+proof fn accepted_beats_averages(options: [Option], from: Int, fallback: Int?, offer: Int) {
+  require 0 <= from <= options.size and is_as_good(offer, best_worth(options, from, fallback))
+  claim every at in from..options.size {
+    if options[at].can_take_unseen { not is_less(bar_as_worth(offer), worth_unseen(options[at])) }
+  } by {
+    nothing_free_is_better(options, from, fallback)
+    if best_worth(options, from, fallback) is some(going_on) {
+      worths_are_ordered(bar_as_worth(offer), worth_unseen(options[at]), going_on)
+    }
+  }
 }

@@ -42,6 +42,22 @@ internal spec fn share_after(wins: [Win], count: Int, total: Int, option: Int) -
   share_after(wins, count - 1, total, option) + share
 }
 
+// The part of that in which it was taken unseen.
+internal spec fn unseen_after(wins: [Win], count: Int, total: Int, option: Int) -> Int {
+  decreases count
+  claim if every win in wins { not win.is_unseen } { result == 0 }
+
+  if not 0 < count <= wins.size { return 0 }
+  win = wins[count - 1]
+  share = if win.option == option and win.is_unseen {
+    unit_of(wins, count - 1, total) * win.weight.value()
+  } else {
+    0
+  }
+
+  unseen_after(wins, count - 1, total, option) + share
+}
+
 internal spec fn payoff_after(wins: [Win], count: Int, total: Int) -> Int {
   decreases count
 
@@ -68,6 +84,7 @@ proof fn nothing_after_certainty(wins: [Win], last: Int, count: Int, total: Int)
   claim payoff_after(wins, count, total) == payoff_after(wins, last, total)
   claim every option: Int {
     share_after(wins, count, total, option) == share_after(wins, last, total, option)
+      and unseen_after(wins, count, total, option) == unseen_after(wins, last, total, option)
   }
 
   claim divides_evenly(wins, count, total)

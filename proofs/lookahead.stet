@@ -1,0 +1,68 @@
+// Why looking ahead gives sensible moves, and never panics.
+
+part of lookahead
+
+spec fn is_best_if_any(best: Int?, candidates: [Candidate], subset: Subset, end: Int) -> Bool {
+  if best is some(place) {
+    is_best_to_take(place, candidates, subset, end)
+  } else {
+    every place in 0..end { not can_take(candidates, subset, place) }
+  }
+}
+
+spec fn is_stock(stock: Stock, candidates: [Candidate], subset: Subset) -> Bool {
+  stock.scale.value() > 0
+    and is_best_if_any(stock.best_unseen?.place, candidates, subset, candidates.size)
+}
+
+// Its losing weight stays within what `times_weight` takes, however many of its rows win.
+spec fn Prospect.is_in_range(self) -> Bool {
+  (every row in @rows { row.weight > 0 })
+    and 0 <= @rows.sum(row => row.weight) <= @losing_weight.value() < 1 << 120
+}
+
+spec fn are_prospects(prospects: [Prospect], candidates: [Candidate]) -> Bool {
+  prospects.size == candidates.size
+    and candidates.size <= max_candidates
+    and every prospect in prospects {
+      prospect.is_in_range() and prospect.winning_worths.size == 1 << candidates.size
+    }
+}
+
+proof fn last_subset_has_all(count: Int, place: Int) {
+  require 0 <= place < count <= max_candidates
+  claim is_member((1 << count) - 1, place)
+}
+
+proof fn ranks_are_ordered(a: Candidate, b: Candidate, c: Candidate) {
+  claim if a.outranks(b) and b.outranks(c) { a.outranks(c) }
+}
+
+proof fn outranks_the_rest(candidates: [Candidate], winner: Candidate, rival: Candidate) {
+  require winner.outranks(rival)
+  claim every other in candidates {
+    if other.outranks(winner) { other.outranks(rival) }
+  } by {
+    ranks_are_ordered(other, winner, rival)
+  }
+}
+
+// Whatever reaches the highest average reaches them all.
+proof fn best_average_decides(
+  stock: Stock,
+  candidates: [Candidate],
+  subset: Subset,
+  in_hand: Int?,
+) {
+  require is_stock(stock, candidates, subset)
+  claim is_sensible(:settle, candidates, subset, in_hand)
+    or (stock.best_unseen is some(best) and candidates[best.place].option.averages_above(in_hand))
+
+  if stock.best_unseen is some(best) and not candidates[best.place].option.averages_above(in_hand) {
+    prove every place, each in candidates {
+      not (can_take(candidates, subset, place) and each.option.averages_above(in_hand))
+    } by {
+      reached_average_is_lower(candidates[best.place].option, each.option, in_hand)
+    }
+  }
+}
