@@ -146,6 +146,7 @@ fn LastingSearch.would_lead(self, value: Int) -> Bool {
 
 pub fn LastingSearch.next_action(self) -> Action {
   claim never panics
+  claim terminates
 
   // It settles for what's in hand exactly when that reaches every remaining threshold, and every
   // remaining marked option's average.

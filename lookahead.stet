@@ -138,6 +138,7 @@ type Prospect {
 internal fn best_plan(candidates: [Candidate], in_hand: Int?) -> Plan {
   proved require 0 < candidates.size <= max_candidates
   claim never panics
+  claim terminates
   claim result.moves.size == 1 << candidates.size and result.scale.value() > 0
   claim every place in 0..candidates.size { is_member(result.moves.size - 1, place) }
   claim is_sensible(result.first_move(), candidates, result.moves.size - 1, in_hand)
@@ -148,12 +149,13 @@ internal fn best_plan(candidates: [Candidate], in_hand: Int?) -> Plan {
   var prospects = candidates.map(candidate => Prospect.of(candidate, stocks))
   var later_moves = List<List<Move>>()
   while prospects.filter_map(prospect => prospect.rows.first()?.value).max() is some(value) {
+    decreases row_count(prospects)
     invariant are_prospects(prospects, candidates)
     invariant every moves in later_moves { takes_only_marked(moves, candidates) }
 
     choices = best_choices(candidates, stocks, prospects, value)
     later_moves.push(choices.map(choice => choice.move))
-    for place, edit prospect in prospects { prospect.add_rows(place, value, choices) }
+    add_rows_to_all(edit prospects, value, choices)
   }
 
   choices = best_choices(candidates, stocks, prospects, in_hand)
@@ -224,13 +226,33 @@ fn Prospect.of(candidate: Candidate, stocks: [Stock]) -> Prospect {
   Prospect { rows: candidate.leading_rows(), losing_weight: weight, winning_worths }
 }
 
+fn add_rows_to_all(edit prospects: List<Prospect>, value: Int, choices: [Choice]) {
+  proved require prospects.size <= max_candidates and are_in_range(prospects, choices.size)
+  proved require any each in prospects { each.starts_at(value) }
+  claim prospects.size == (old prospects).size and are_in_range(prospects, choices.size)
+  claim row_count(prospects) < row_count(old prospects)
+
+  for place in 0..prospects.size {
+    invariant prospects.size == (old prospects).size and are_in_range(prospects, choices.size)
+    invariant row_count(prospects) <= row_count(old prospects)
+    invariant row_count(prospects) < row_count(old prospects)
+      or any later in place..prospects.size { prospects[later].starts_at(value) }
+
+    prospects[place].add_rows(place, value, choices)
+  }
+}
+
 // Counts the rows that have this value as winning. The choices are the best with that value in
 // hand.
 fn Prospect.add_rows(edit self, place: Size, value: Int, choices: [Choice]) {
   proved require @is_in_range() and @winning_worths.size == choices.size and place < max_candidates
   claim @is_in_range() and @winning_worths.size == choices.size
+  claim @rows.size <= (old @rows).size
+  claim if (old self).starts_at(value) { @rows.size < (old @rows).size }
 
   while @rows.first() is some(row) and row.value == value {
+    decreases @rows.size
+    invariant @rows.size < (old @rows).size or @rows == old @rows
     invariant @is_in_range() and @winning_worths.size == choices.size
 
     for rest, edit total in @winning_worths {

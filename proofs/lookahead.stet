@@ -21,13 +21,21 @@ spec fn Prospect.is_in_range(self) -> Bool {
     and 0 <= @rows.sum(row => row.weight) <= @losing_weight.value() < 1 << 120
 }
 
+spec fn are_in_range(prospects: [Prospect], subset_count: Int) -> Bool {
+  every each in prospects {
+    each.is_in_range() and each.winning_worths.size == subset_count
+  }
+}
+
 spec fn are_prospects(prospects: [Prospect], candidates: [Candidate]) -> Bool {
   prospects.size == candidates.size
     and candidates.size <= max_candidates
-    and every prospect in prospects {
-      prospect.is_in_range() and prospect.winning_worths.size == 1 << candidates.size
-    }
+    and are_in_range(prospects, 1 << candidates.size)
 }
+
+spec fn row_count(prospects: [Prospect]) -> Int { prospects.sum(each => each.rows.size) }
+
+spec fn Prospect.starts_at(self, value: Int) -> Bool { @rows.size > 0 and @rows[0].value == value }
 
 proof fn last_subset_has_all(count: Int, place: Int) {
   require 0 <= place < count <= max_candidates
