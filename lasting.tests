@@ -1,3 +1,5 @@
+import sim
+import tasks
 import ./helpers { marked, option_of, summary, unmarked }
 
 // Weitzman's own example, without its discounting. The thresholds are 70 and 140.
@@ -175,4 +177,11 @@ test "of a dozen free coins, just the last is taken unseen" {
 
   expect forecast.chance_of(11) == Fraction(1, 2048)
   expect forecast.chance_of_taking_unseen(11) == Fraction(1, 2048)
+}
+
+test "asking for either chance of an unknown option panics" {
+  sim.allow_panics(2)
+  forecast = LastingSearch([marked(15, [100, 55])], 0).forecast()
+  expect tasks.isolated(() => forecast.chance_of(1)) fails _
+  expect tasks.isolated(() => forecast.chance_of_taking_unseen(1)) fails _
 }
