@@ -30,27 +30,56 @@ fn main() {
 
 Values and costs are whole numbers in one unit, such as cents. A higher value is better, so give a
 price as a negative value. An option is named by its position in the list, from 0. The options are
-taken to be independent, and one has to be inspected before it can be chosen.
-demo/main.stet has an example of each kind of search.
+taken to be independent, and one has to be inspected before it can be chosen, unless you mark it as
+shown below. demo/main.stet has an example of each kind of search, and one with marked options.
 
 | Search | When to use it |
 |-|-|
 | `LastingSearch(options, fallback)` | Offers stay available, and can be inspected in any order. |
-| `ExpiringSearch(options, fallback)` | Options come in the order listed, and each expires when a later one is inspected. Its `plan` says which are worth inspecting, and the lowest offer to accept from each. |
+| `ExpiringSearch(options, fallback)` | Options come in the order listed, and each expires when a later one is inspected. Its `plan` has a step for each, with `is_worth_inspecting`, `is_taken_unseen` and the `lowest_acceptable` offer. If neither flag is set, the option is passed over. |
 
 | Call | What it does |
 |-|-|
 | `option.threshold` | The least value in hand that makes inspecting the option pointless. |
-| `search.next_action()` | Returns `:inspect(option)`, `:choose(option)` or `:walk_away`. |
+| `option.average()` | The exact average of its table. |
+| `search.next_action()` | Returns `:inspect(option)`, `:choose(option)`, `:take_unseen(option)` or `:walk_away`. |
 | `search.record(option, value)` | Records what you found. You needn't have followed the advice, and the value needn't be in the table. It fails if the option is unknown, already inspected or expired. |
-| `search.forecast()` | How the search ends if you follow the advice from here: `expected_gain`, `chance_of(option)` and `chance_of_walking_away()`. The gain is net of all inspections, including those already recorded. |
+| `search.forecast()` | How the search ends if you follow the advice from here: `expected_gain`, `chance_of(option)`, `chance_of_taking_unseen(option)` and `chance_of_walking_away()`. The gain is net of all inspections, including those already recorded. |
 
-Thresholds, gains and chances are `Fraction`s, which print as `4/5` and have `==`, `compare`, `add`,
-`to_fixed(places)` and `to_float()`.
+Thresholds, averages, gains and chances are `Fraction`s, which print as `4/5` and have `==`,
+`compare`, `add`, `to_fixed(places)` and `to_float()`.
 
-There's no limit on size, but each option makes the exact numbers longer, by the digits of its total
-weight. So a forecast's time and memory grow with the square of the number of options, as does the
-time to make an expiring search. These are for the hardest tables that we tried, of 20 rows each:
+### Taking an option unseen
+Mark an option with `can_take_unseen: true` if you could take it without inspecting it. That costs
+nothing, is worth its table's average, and ends the search. It's possible until the option is
+inspected or expires. Either kind of search can hold both marked and unmarked options.
+
+```stet
+table = [Outcome { value: 100, weight: 1 }, Outcome { value: 55, weight: 1 }]
+search = LastingSearch([Option(15, table, can_take_unseen: true)], fallback: 0)
+Console.print("{search.next_action()}")  // take_unseen(0)
+
+// chance_of covers both ways of ending with an option, and this is the unseen part of it.
+forecast = search.forecast()
+Console.print("{forecast.expected_gain}, {forecast.chance_of_taking_unseen(0)}")  // 155/2, 1
+```
+
+**A lasting search with any marked option can have 12 options at most.** Making a larger one fails
+with `TooManyOptions`. The best option to inspect may no longer have the highest threshold, so while
+a marked average beats what's in hand, each call of `next_action` or `forecast` goes through every
+subset of the options that are left. Its time doubles with each of them, and grows in proportion to
+the number of rows. An expiring search has no such limit or cost.
+
+| 12 marked options, with | One forecast | That, and following the advice to the end |
+|-|-|-|
+| 20 rows each, and weights up to 100 | 0.4 s | 1 s and 6 MB |
+| 20 rows each, and 19-digit weights | 1 s | 2 s and 9 MB |
+| 500 rows each, and weights up to 100 | 8 s | 20 s and 60 MB |
+
+### Large searches
+There's no other limit on size, but each option makes the exact numbers longer, by the digits of its
+total weight. So a forecast's time and memory grow with the square of the number of options, as does
+the time to make an expiring search. These are for the hardest tables that we tried, of 20 rows each:
 
 | Job | 1,000 options | 10,000 options |
 |-|-|-|
@@ -68,42 +97,54 @@ as given.
   its cost for every value in hand below the threshold, and for no other.
 - No option is inspected twice: it's never advised again, and a second record is refused.
 - Making an option, asking for advice and recording a value never panic.
-- When an option or a record is refused, the reason that's given is true.
+- When an option, a search or a record is refused, the reason that's given is true.
 - The advice is never to choose an offer that's below the fallback or another open offer, nor to walk
   away from an open offer that's as good as the fallback.
+- No ending is advised that's worth less than the average of an option that could be taken unseen.
+  What's taken unseen averages at least the fallback, and more than every open offer.
+- The advice is to take an option unseen only if it's marked, uninspected and hasn't expired. Any
+  other has no chance of being taken unseen, and that chance is never more than the option's own.
+- An option's average is exact.
 - With no fallback, the advice is never to walk away, and the chance of that is 0.
 - The chances of all endings add up to exactly one, and none is negative.
 - Fractions are compared and added exactly, and reducing one keeps its value.
 
 **When offers stay available**
-- The search stops exactly when the best value in hand reaches every remaining threshold. Until then
-  it asks for the option with the highest threshold that remains, or in a tie, the first listed.
-- Of equal offers, the one that was recorded first is chosen.
-- A forecast gives no chance to an offer that's been beaten, to an option that isn't worth
-  inspecting, or to walking away from an offer that's as good as the fallback.
-- Once the advice is to stop, that ending's chance is 1, and the gain is its value less what's been
-  spent. The proofs stop there: until then, the other chances and the gain are only tested.
+- The search settles for an inspected offer or the fallback exactly when the best of those reaches
+  every remaining threshold, and every remaining marked option's average.
+- It only asks to inspect an option whose threshold is above what's in hand. Unless a remaining
+  marked average beats what's in hand, that's the highest threshold, or in a tie, the first listed.
+- Of equal offers, the one that was recorded first is chosen. Of marked options with equal averages,
+  the first listed that remains is the one that's taken unseen.
+- A search is refused for its size exactly when it has more than 12 options, and one is marked.
+- A forecast gives no chance to an offer that's been beaten, to an option that's worth neither
+  inspecting nor taking unseen, or to walking away from an offer that's as good as the fallback.
+- Once the advice is to choose an offer or walk away, that ending's chance is 1, and the gain is its
+  value less what's been spent. With any other advice, the chances and the gain are only tested.
 
 **When offers expire**
 - An expired option is never chosen or inspected, and its chance is 0.
 - The plan is the one that working backward gives, as backward.stet defines it. An option is worth
-  inspecting exactly when that beats passing it over, and an offer is acceptable exactly when it's as
-  good as going on.
-- The advice is to choose the open offer if it's acceptable, or else to inspect the first option to
-  come that's worth it, or else to walk away.
+  inspecting exactly when that beats passing it over and, if it's marked, taking it unseen. Otherwise
+  a marked one is taken unseen exactly when that beats passing it over. An offer is acceptable exactly
+  when it's as good as going on.
+- The advice is to choose the open offer if it's acceptable, or else to inspect or take the first
+  option to come that the plan doesn't pass over, or else to walk away.
 - Each chance and the expected gain are exactly those of following that plan.
 - No strategy can expect more, even one that depends on all that it has seen (strategy.stet).
 
 ## What's checked at run time
 The proofs rely on these checks, each of which would panic rather than give a wrong answer.
 - Whenever an expiring search is made, that going on is never worth more than the highest Int.
-- In every forecast, that each step's weights are in range and divide exactly.
+- In every forecast, that each step's weights divide exactly. Unless it's a lasting one in which
+  marks still matter, also that they're in range.
 - Whenever fractions are reduced or brought to one denominator, that the common factor divides
   exactly.
 
 ## What's only tested
-- For a lasting search that hasn't stopped: the chance of each ending that can happen, the expected
-  gain, and that no other plan gains more.
+- For a lasting search whose advice is to inspect or to take an option unseen: the chance of each
+  ending that can happen, the expected gain, and that no other plan gains more. While a marked average
+  beats what's in hand, so is the choice of whether to inspect and which one, including in a tie.
 - That making a search, forecasting and working with fractions don't panic.
 - That a reduced fraction is in lowest terms, printing one, and converting it to a float.
 - That a sum has the least common denominator, and a forecast's is at most the product of the tables'
@@ -113,7 +154,8 @@ Forecasts are compared with these, for both kinds of search unless it says other
 
 | Where | On what | Compared with |
 |-|-|-|
-| tests/model.tests | Up to 4 options of 3 rows, with small numbers that often tie | Trying every plan and every combination of outcomes |
-| tests/one_step.tests | Up to 12 options of 7 rows, with numbers from the whole range of an Int | The package's own forecasts after each possible next step |
-| test/known_answers.stet | 1,000 to 3,000 identical options, and tables of 20,000 rows | Exact formulas |
-| test/random_tables.stet | Lasting searches of 2,000 random options, and tables of 20,000 rows | A model that follows the search forward, modulo a large prime |
+| tests/model.tests | Up to 4 options of 3 rows, with small numbers that often tie, with and without marks | Trying every plan and every combination of outcomes. The advice is compared too |
+| tests/one_step.tests | Up to 12 options of 7 rows, with numbers from the whole range of an Int, with and without marks. A lasting search with marks has up to 7 | The package's own forecasts after each possible next step |
+| test/marked.stet | A lasting search of 12 marked options of 20 rows | The package's own forecasts after the advised step |
+| test/known_answers.stet | 1,000 to 3,000 identical unmarked options, and tables of 20,000 rows | Exact formulas |
+| test/random_tables.stet | Lasting searches of 2,000 random unmarked options, and tables of 20,000 rows | A model that follows the search forward, modulo a large prime |

@@ -1,10 +1,11 @@
-// Two everyday searches: getting quotes for a roof, and selling a car to buyers who won't wait.
+// Three everyday searches: getting quotes for a roof, selling a car to buyers who won't wait, and
+// buying a boat, with or without a survey.
 
 import stoplooking { ExpiringSearch, Forecast, LastingSearch, Option, Outcome }
 
 // Each row is a value in dollars, and its weight.
-fn option(cost: Int, rows: [(Int, Int)]) -> Option {
-  Option(cost, rows.map(((value, weight)) => Outcome { value, weight }))
+fn option(cost: Int, rows: [(Int, Int)], can_take_unseen: Bool = false) -> Option {
+  Option(cost, rows.map(((value, weight)) => Outcome { value, weight }), can_take_unseen)
 }
 
 fn print_forecast(names: [Str], forecast: Forecast) {
@@ -73,7 +74,33 @@ fn sell_a_car() {
   Console.print("  Sell to {buyer}")
 }
 
+// Either boat can be bought without a survey.
+fn buy_a_boat() {
+  names = ["the sloop", "the ketch"]
+  boats = [
+    option(120, [(600, 1), (2000, 1)], can_take_unseen: true),
+    option(40, [(200, 1), (1400, 1)], can_take_unseen: true),
+  ]
+
+  var search = LastingSearch(boats.list(), fallback: 0)
+  Console.print("Buying a boat")
+  forecast = search.forecast()
+  print_forecast(names, forecast)
+  Console.print("  Chance of {names[0]} with no survey: {forecast.chance_of_taking_unseen(0)}")
+
+  surveys = [2000, 200]
+  while search.next_action() is :inspect(at) {
+    Console.print("  The survey values {names[at]} at {surveys[at]}")
+    search.record(at, surveys[at])
+  }
+
+  if search.next_action() is :take_unseen(at) {
+    Console.print("  Buy {names[at]} unseen, as it averages {boats[at].average()}")
+  }
+}
+
 fn main() {
   hire_a_roofer()
   sell_a_car()
+  buy_a_boat()
 }

@@ -1,6 +1,6 @@
 import system { FakeLog, FakeStdout }
 
-test "the demo hires Cedar and sells on Friday" {
+test "the demo hires Cedar, sells on Friday and buys the sloop unseen" {
   var stdout = FakeStdout.new()
   code = with Console = edit stdout, Log = FakeLog.new() { main() }
   expect code == 0
@@ -29,6 +29,14 @@ test "the demo hires Cedar and sells on Friday" {
       Monday's buyer bids 4400
       Friday's buyer bids 5000
       Sell to Friday's buyer
+    Buying a boat
+      Expected net gain: 1400.00
+      Chance of the sloop: 3/4
+      Chance of the ketch: 1/4
+      Chance of walking away: 0
+      Chance of the sloop with no survey: 1/2
+      The survey values the ketch at 200
+      Buy the sloop unseen, as it averages 1300
 
     """
 }
