@@ -140,8 +140,6 @@ fn plan_backward(options: [Option], fallback: Int?) -> List<Step> {
     win = win_from(at, option, lowest_acceptable)
     proof worth_by_best_bar(win, at, option, lowest_acceptable, as_worth(going_on))
     spec passing = as_worth(going_on)
-    proof worths_are_ordered(passing, worth_of_inspecting(option, passing), worth_unseen(option))
-    proof worths_are_ordered(passing, worth_unseen(option), worth_of_inspecting(option, passing))
     proof nothing_free_is_better(options, at, fallback)
     inspecting = worth_if_better(win, going_on)
     beats_passing = inspecting is not none
@@ -306,9 +304,6 @@ pub fn ExpiringSearch.next_action(self) -> Action {
   }
 
   proof passing_keeps_worth(self, @first_to_come(), @options.size)
-  prove if @latest is some(offer) {
-    not is_as_good(offer.value, best_worth(@options, offer.option + 1, @fallback))
-  }
 
   :walk_away
 }

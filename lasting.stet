@@ -387,7 +387,6 @@ pub fn LastingSearch.forecast(self) -> Forecast {
   contenders.sort_with((a, b) => a.beats(b))
   wins = contenders.map(each => each.win)
 
-  prove if @next_action() is not :inspect(_) { wins.size == 0 }
   forecast = tally(@options, @found, wins, @leader, @fallback)
   prove every at in 0..@options.size {
     if not @can_still_win(at) { forecast.share_of(at) == 0 }
@@ -442,7 +441,6 @@ fn LastingSearch.add_contenders(self, at: Size, edit contenders: List<Contender>
 
   for done, outcome in option.outcomes[capped.size..] {
     invariant out_of.value() == option.outcomes[capped.size + done..].sum(row => row.weight)
-    invariant if out_of.value() == 0 { is_certain(contenders[contenders.size - 1].win) }
 
     if not @would_lead(outcome.value) { break }
     weight = Integer.from_int(outcome.weight)

@@ -150,7 +150,6 @@ internal fn best_plan(candidates: [Candidate], in_hand: Int?) -> Plan {
   var later_moves = List<List<Move>>()
   while prospects.filter_map(prospect => prospect.rows.first()?.value).max() is some(value) {
     decreases row_count(prospects)
-    invariant are_prospects(prospects, candidates)
     invariant every moves in later_moves { takes_only_marked(moves, candidates) }
 
     choices = best_choices(candidates, stocks, prospects, value)
@@ -160,9 +159,7 @@ internal fn best_plan(candidates: [Candidate], in_hand: Int?) -> Plan {
 
   choices = best_choices(candidates, stocks, prospects, in_hand)
   all = stocks.size - 1
-  prove every place in 0..candidates.size { is_member(all, place) } by {
-    last_subset_has_all(candidates.size, place)
-  }
+  prove every place in 0..candidates.size { is_member(all, place) }
 
   worth = choices[all].worth else panic("a candidate can be chosen")
   Plan { moves: choices.map(choice => choice.move), later_moves, worth, scale: stocks[all].scale }
@@ -232,14 +229,7 @@ fn add_rows_to_all(edit prospects: List<Prospect>, value: Int, choices: [Choice]
   claim prospects.size == (old prospects).size and are_in_range(prospects, choices.size)
   claim row_count(prospects) < row_count(old prospects)
 
-  for place in 0..prospects.size {
-    invariant prospects.size == (old prospects).size and are_in_range(prospects, choices.size)
-    invariant row_count(prospects) <= row_count(old prospects)
-    invariant row_count(prospects) < row_count(old prospects)
-      or any later in place..prospects.size { prospects[later].starts_at(value) }
-
-    prospects[place].add_rows(place, value, choices)
-  }
+  for place in 0..prospects.size { prospects[place].add_rows(place, value, choices) }
 }
 
 // Counts the rows that have this value as winning. The choices are the best with that value in
@@ -252,8 +242,6 @@ fn Prospect.add_rows(edit self, place: Size, value: Int, choices: [Choice]) {
 
   while @rows.first() is some(row) and row.value == value {
     decreases @rows.size
-    invariant @rows.size < (old @rows).size or @rows == old @rows
-    invariant @is_in_range() and @winning_worths.size == choices.size
 
     for rest, edit total in @winning_worths {
       if not is_member(rest, place) and choices[rest].worth is some(worth) {

@@ -91,7 +91,6 @@ internal fn play_out(
     playout.follow_leads(candidates, moves, value)
   }
 
-  prove every each in playout.pending { each.rows.size == 0 }
   prove every each in playout.pending { each.share() == 0 }
   gain = Fraction.of(plan.worth.sub(spent.mul(plan.scale)), plan.scale)
   Forecast.of(gain, playout.shares, playout.unseen_shares, walk_away_share, plan.scale)
@@ -142,7 +141,6 @@ fn Playout.follow_leads(edit self, candidates: [Candidate], moves: [Move], value
 
   for done, lead in leads {
     invariant @fits(candidates) and @total() + share_of(leads[done..]) == (old self).total()
-    invariant differ_only_in(candidates, @shares, old @shares)
 
     unbeaten = @follow(candidates, moves, lead.left, lead.share)
     @credit(lead.option, unbeaten)

@@ -2,8 +2,7 @@
 // is what makes `best_worth` the right thing for the search's claims to rest on.
 
 import ./backward {
-  Worth, best_is_highest, best_worth, better_of_each, worth_of_inspecting, worth_unseen,
-  worths_are_ordered,
+  Worth, best_worth, better_of_each, worth_of_inspecting, worth_unseen, worths_are_ordered,
 }
 import ./option { Option, Outcome }
 

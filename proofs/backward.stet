@@ -29,21 +29,6 @@ pub proof fn worths_are_ordered(a: Worth?, b: Worth, c: Worth) {
   claim if is_less(a, b) { is_less(a, c) or is_less(c, b) }
 }
 
-// What working backward gives is at least the worth of each thing that can be done at an option.
-pub proof fn best_is_highest(options: [Option], at: Int, fallback: Int?) {
-  require 0 <= at < options.size
-
-  spec best = best_worth(options, at, fallback)
-  spec going_on = best_worth(options, at + 1, fallback)
-  claim if going_on is some(worth) { not is_less(best, worth) }
-  claim not is_less(best, worth_of_inspecting(options[at], going_on))
-  claim if options[at].can_take_unseen { not is_less(best, worth_unseen(options[at])) }
-
-  inspecting = worth_of_inspecting(options[at], going_on)
-  worths_are_ordered(going_on, inspecting, worth_unseen(options[at]))
-  worths_are_ordered(going_on, worth_unseen(options[at]), inspecting)
-}
-
 // Going on is worth at least what it is from any later option.
 pub proof fn earlier_is_no_worse(
   options: [Option],
@@ -57,13 +42,7 @@ pub proof fn earlier_is_no_worse(
   decreases at - from
   claim not is_less(best_worth(options, from, fallback), bar)
 
-  if from < at {
-    earlier_is_no_worse(options, from + 1, at, fallback, bar)
-    best_is_highest(options, from, fallback)
-    if best_worth(options, from + 1, fallback) is some(going_on) {
-      worths_are_ordered(best_worth(options, from, fallback), bar, going_on)
-    }
-  }
+  if from < at { earlier_is_no_worse(options, from + 1, at, fallback, bar) }
 }
 
 // Going on is worth at least the fallback, and each average that can still be had.
@@ -78,7 +57,6 @@ pub proof fn nothing_free_is_better(options: [Option], from: Int, fallback: Int?
   claim every at in from..options.size {
     if options[at].can_take_unseen { not is_less(best, worth_unseen(options[at])) }
   } by {
-    best_is_highest(options, at, fallback)
     earlier_is_no_worse(options, from, at, fallback, worth_unseen(options[at]))
   }
 

@@ -156,7 +156,6 @@ proof fn rest_of_gain(search: ExpiringSearch, wins: [Win], total: Int, at: Int) 
       index = search.wins_before(at)
       unit = unit_of(wins, index, total)
       prove best_worth(search.options, at, search.fallback) == worth_of_win(wins[index], none)
-      prove undecided_after(wins, index, total) == unit * wins[index].out_of.value()
       prove undecided_after(wins, index + 1, total) == 0
       prove search.gain_from(wins, total, at + 1) == 0
       prove search.gain_from(wins, total, at) == unit * wins[index].payoff.value()

@@ -37,11 +37,6 @@ spec fn row_count(prospects: [Prospect]) -> Int { prospects.sum(each => each.row
 
 spec fn Prospect.starts_at(self, value: Int) -> Bool { @rows.size > 0 and @rows[0].value == value }
 
-proof fn last_subset_has_all(count: Int, place: Int) {
-  require 0 <= place < count <= max_candidates
-  claim is_member((1 << count) - 1, place)
-}
-
 proof fn ranks_are_ordered(a: Candidate, b: Candidate, c: Candidate) {
   claim if a.outranks(b) and b.outranks(c) { a.outranks(c) }
 }

@@ -15,11 +15,6 @@ proof fn worth_never_falls(gain: Int, scale: Int, options: [Option], at: Int, fa
   require scale > 0 and 0 <= at < options.size
   require is_within(gain, scale, none, best_worth(options, at + 1, fallback))
   claim is_within(gain, scale, none, best_worth(options, at, fallback))
-
-  best_is_highest(options, at, fallback)
-  if best_worth(options, at + 1, fallback) is some(going_on) {
-    within_higher(gain, scale, going_on, best_worth(options, at, fallback))
-  }
 }
 
 proof fn within_higher(gain: Int, scale: Int, lower: Worth, higher: Worth?) {
@@ -28,8 +23,6 @@ proof fn within_higher(gain: Int, scale: Int, lower: Worth, higher: Worth?) {
     and worth.denominator > 0
     and is_at_most(lower.numerator, lower.denominator, worth)
   claim is_within(gain, scale, none, higher)
-
-  worths_are_ordered(higher, Worth { numerator: gain, denominator: scale }, lower)
 }
 
 proof fn taking_is_within(options: [Option], at: Int, fallback: Int?) {
@@ -38,7 +31,6 @@ proof fn taking_is_within(options: [Option], at: Int, fallback: Int?) {
   spec gain = worth_unseen(options[at]).numerator * scale_from(options, at + 1)
   claim is_within(gain, scale_from(options, at), none, best_worth(options, at, fallback))
 
-  best_is_highest(options, at, fallback)
   within_higher(
     gain,
     scale_from(options, at),
@@ -145,7 +137,6 @@ proof fn inspecting_is_within(gains: [Int], options: [Option], at: Int, fallback
   replies_are_bounded(option.outcomes, gains, gains.size, scale, fallback, going_on)
   found = weighted(option.outcomes, gains, gains.size)
   inspection_is_bounded(option, found, scale, going_on)
-  best_is_highest(options, at, fallback)
   within_higher(
     found - option.cost * scale_from(options, at),
     scale_from(options, at),
