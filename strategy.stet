@@ -1,9 +1,7 @@
 // Every way to go through offers that expire, and the rule that none beats working backward. This
 // is what makes `best_worth` the right thing for the search's claims to rest on.
 
-import ./backward {
-  Worth, best_worth, better_of_each, worth_of_inspecting, worth_unseen, worths_are_ordered,
-}
+import ./backward { Worth, best_worth, better_of_each, worth_of_inspecting, worth_unseen }
 import ./option { Option, Outcome }
 
 part proofs/optimal
