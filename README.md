@@ -51,7 +51,7 @@ Thresholds, averages, gains and chances are `Fraction`s, which print as `4/5` an
 
 ### Taking an option unseen
 Mark an option with `can_take_unseen: true` if you could take it without inspecting it. That costs
-nothing, is worth its table's average, and ends the search. It's possible until the option is
+nothing, is worth its table's average, and is an ending. It's possible until the option is
 inspected or expires. Either kind of search can hold both marked and unmarked options.
 
 ```stet
