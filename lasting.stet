@@ -8,7 +8,9 @@ import ./fraction { Fraction }
 import ./lookahead { Candidate, best_plan, max_candidates }
 import ./option { Option, is_worth_inspecting, reached_averages_are_lower }
 import ./playout { play_out }
-import ./search { Action, NothingToChoose, Offer, RecordError, check_uninspected }
+import ./search {
+  Action, NothingToChoose, Offer, RecordError, ReviseError, check_inspected, check_uninspected,
+}
 
 part proofs/order
 
@@ -26,6 +28,8 @@ pub type LastingSearch {
   pub readonly fallback: Int?,
   // Each option's value, once it has been inspected.
   pub readonly found: List<Int?>,
+  // The inspected options, in the order in which they were recorded.
+  recorded: List<Size>,
   // The offer to choose if the search stopped now, unless the fallback is better than all of them.
   leader: Offer?,
   // The options, with the highest threshold first.
@@ -109,7 +113,7 @@ pub fn LastingSearch.new(take options: List<Option>, fallback: Int?) -> LastingS
 
   order = by_falling_threshold(options)
   found = List<Int?>.filled(options.size, none)
-  LastingSearch { options, fallback, found, leader: none, order, next: 0, has_marks }
+  LastingSearch { options, fallback, found, recorded: [], leader: none, order, next: 0, has_marks }
 }
 
 // The sort is stable, so options with equal thresholds are inspected as they were listed.
@@ -138,10 +142,12 @@ pub fn LastingSearch.in_hand(self) -> Int? {
   @leader?.value else @fallback
 }
 
-// A new offer loses a tie with an earlier one, and wins a tie with the fallback.
-fn LastingSearch.would_lead(self, value: Int) -> Bool {
-  if @leader is some(leader) { return value > leader.value }
-  if @fallback is some(fallback) { value >= fallback } else { true }
+fn LastingSearch.would_lead(self, value: Int) -> Bool { takes_lead(value, @leader, @fallback) }
+
+// An offer loses a tie with an earlier one, and wins a tie with the fallback.
+fn takes_lead(value: Int, leader: Offer?, fallback: Int?) -> Bool {
+  if leader is some(offer) { return value > offer.value }
+  if fallback is some(lowest) { value >= lowest } else { true }
 }
 
 pub fn LastingSearch.next_action(self) -> Action {
@@ -237,7 +243,7 @@ fn LastingSearch.is_pointless(self, option: Size) -> Bool {
   @in_hand() is some(value) and @options[option].is_pointless(value)
 }
 
-// What's in hand only gets better, so once this is false, the marks make no more difference.
+// Inspecting never lowers what's in hand, so if this is false, the plan can ignore the marks.
 fn LastingSearch.has_better_unseen(self) -> Bool {
   claim result == any at in 0..@options.size { @beats_hand_unseen(at) }
 
@@ -321,11 +327,31 @@ pub fn LastingSearch.record(edit self, option: Int, value: Int) fails RecordErro
 
   if @would_lead(value) { @leader = Offer { option, value } }
   @found[option] = value
+  @recorded.push(option)
   while @next < @order.size and @found[@order[@next]] is not none {
     decreases @order.size - @next
 
     @next += 1
   }
+}
+
+// Replaces the value of an offer that was recorded, at no cost. The value needn't be in its table.
+pub fn LastingSearch.revise(edit self, option: Int, value: Int) fails ReviseError {
+  check_inspected(@found, option)
+
+  @found[option] = value
+  @leader = find_leader(@recorded, @found, @fallback)
+}
+
+// The offers are weighed in the order in which they were recorded, since that settles ties.
+fn find_leader(recorded: [Size], found: [Int?], fallback: Int?) -> Offer? {
+  var leader: Offer? = none
+  for option in recorded {
+    value = found[option] else panic("a recorded option has a value")
+    if takes_lead(value, leader, fallback) { leader = Offer { option, value } }
+  }
+
+  leader
 }
 
 // Returns how the search will end if its advice is followed from here on.

@@ -185,3 +185,65 @@ test "asking for either chance of an unknown option panics" {
   expect tasks.isolated(() => forecast.chance_of(1)) fails _
   expect tasks.isolated(() => forecast.chance_of_taking_unseen(1)) fails _
 }
+
+test "a revision can restart a search that had stopped, and stop it again" {
+  var search = LastingSearch([unmarked(15, [100, 55]), unmarked(20, [240, 0])], 0).after(1, 240)
+  expect search.advice() == "choose(1) for 220"
+  search.revise(1, 24)
+  expect search.next_action() == :inspect(0)
+  expect summary(search.forecast()) == "gain 85/2, chances 1 0, walk away 0"
+  search.revise(1, 69)
+  expect search.next_action() == :inspect(0)
+  expect summary(search.forecast()) == "gain 99/2, chances 1/2 1/2, walk away 0"
+  search.revise(1, 70)
+  expect search.advice() == "choose(1) for 50"
+}
+
+test "of equal offers, the first recorded wins, however they were revised" {
+  coins = List.filled(3, unmarked(5, [0, 100]))
+  var search = LastingSearch(coins, 0).after(2, 60).after(0, 60).after(1, 90)
+  expect search.advice() == "choose(1) for 75"
+  search.revise(1, 60)
+  expect search.advice() == "choose(2) for 45"
+  search.revise(2, 10)
+  expect search.advice() == "choose(0) for 45"
+  search.revise(2, 60)
+  expect search.advice() == "choose(2) for 45"
+}
+
+test "a revised offer has to reach the fallback" {
+  var search = LastingSearch([unmarked(5, [0, 100])], 20).after(0, 100)
+  search.revise(0, 19)
+  expect search.next_action() == :walk_away
+  expect summary(search.forecast()) == "gain 15, chances 0, walk away 1"
+  search.revise(0, 20)
+  expect search.next_action() == :choose(0)
+  expect summary(search.forecast()) == "gain 15, chances 1, walk away 0"
+}
+
+test "a revised offer is weighed against taking an option unseen" {
+  var search = LastingSearch([marked(12, [60, 200]), marked(4, [20, 140])], 0).after(1, 140)
+  expect search.advice() == "inspect(0) for 154"
+  search.revise(1, 20)
+  expect search.advice() == "take_unseen(0) for 126"
+  expect search.revise(0, 200) fails :not_inspected(0)
+  search.revise(1, 176)
+  expect search.advice() == "choose(1) for 172"
+}
+
+test "only a recorded offer can be revised, and no other value changes" {
+  var search = LastingSearch(List.filled(2, unmarked(5, [0, 100])), 0).after(0, 100)
+  expect search.revise(1, 200) fails :not_inspected(1)
+  expect search.revise(2, 200) fails :no_such_option(2)
+  expect search.revise(-1, 200) fails :no_such_option(-1)
+  expect search.advice() == "choose(0) for 95"
+  search.revise(0, 95)
+  expect search.found == [some(95), none] and search.advice() == "choose(0) for 90"
+  expect search.record(0, 100) fails :already_inspected(0)
+}
+
+test "with no fallback, an offer that's revised to the lowest Int is still chosen" {
+  var search = LastingSearch([unmarked(5, [0, 100])], none).after(0, Int.max_value())
+  search.revise(0, Int.min_value())
+  expect search.advice() == "choose(0) for -9223372036854775813"
+}

@@ -31,3 +31,19 @@ internal fn check_uninspected(found: [Int?], option: Int) fails RecordError {
   earlier = found.get(option) else fail RecordError.no_such_option(option)
   if earlier is not none { fail RecordError.already_inspected(option) }
 }
+
+pub type ReviseError = no_such_option(Int) | not_inspected(Int)
+
+ReviseError is Shown {
+  fn text(self) -> Text {
+    match self {
+      :no_such_option(option) => "there's no option {option}"
+      :not_inspected(option) => "option {option} hasn't been inspected"
+    }
+  }
+}
+
+internal fn check_inspected(found: [Int?], option: Int) fails ReviseError {
+  earlier = found.get(option) else fail ReviseError.no_such_option(option)
+  if earlier is none { fail ReviseError.not_inspected(option) }
+}

@@ -21,3 +21,4 @@ pub type Forecast = forecast.Forecast
 pub type NothingToChoose = search.NothingToChoose
 pub type TooManyOptions = lasting.TooManyOptions
 pub type RecordError = search.RecordError
+pub type ReviseError = search.ReviseError

@@ -1,4 +1,4 @@
-import stoplooking { NothingToChoose, OptionError, RecordError, TooManyOptions }
+import stoplooking { NothingToChoose, OptionError, RecordError, ReviseError, TooManyOptions }
 
 test "a refusal says what's wrong, and names the row or the option" {
   expect "{OptionError.negative_cost}" == "the cost of inspecting an option can't be negative"
@@ -11,4 +11,6 @@ test "a refusal says what's wrong, and names the row or the option" {
   expect "{RecordError.no_such_option(-1)}" == "there's no option -1"
   expect "{RecordError.already_inspected(1)}" == "option 1 has already been inspected"
   expect "{RecordError.expired(0)}" == "option 0 expired when a later one was inspected"
+  expect "{ReviseError.no_such_option(-1)}" == "there's no option -1"
+  expect "{ReviseError.not_inspected(1)}" == "option 1 hasn't been inspected"
 }
