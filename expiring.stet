@@ -13,7 +13,9 @@ import ./forecast {
 }
 import ./fraction { Fraction }
 import ./option { Option, Outcome }
-import ./search { Action, NothingToChoose, Offer, RecordError, check_uninspected }
+import ./search {
+  Action, NothingToChoose, Offer, RecordError, ReviseError, check_inspected, check_uninspected,
+}
 
 part proofs/endings, proofs/plan
 
@@ -366,6 +368,15 @@ pub fn ExpiringSearch.record(edit self, option: Int, value: Int) fails RecordErr
 
   @found[option] = value
   @latest = Offer { option, value }
+}
+
+// Replaces the value of an offer that was recorded, at no cost. The value needn't be in its table.
+// An expired offer can be revised too, but it stays expired.
+pub fn ExpiringSearch.revise(edit self, option: Int, value: Int) fails ReviseError {
+  check_inspected(@found, option)
+
+  if not @has_expired(option) { @latest = Offer { option, value } }
+  @found[option] = value
 }
 
 // Returns how the search will end if its advice is followed from here on.

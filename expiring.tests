@@ -159,3 +159,51 @@ test "there's no limit on the number of marked options" {
   search = ExpiringSearch(List.filled(13, marked(0, [0, 1])), none)
   expect search.next_action() == :inspect(0) and search.plan[12].is_taken_unseen
 }
+
+test "a revision can restart a search that had stopped, and stop it again" {
+  options = [unmarked(5, [20, 100]), unmarked(5, [0, 80]), unmarked(10, [40, 80])].list()
+  var search = ExpiringSearch(options, 0)
+  search.record(0, 20)
+  search.record(1, 80)
+  expect search.next_action() == :choose(1) and search.forecast().expected_gain == Fraction(70)
+  search.revise(1, 49)
+  expect search.next_action() == :inspect(2)
+  expect summary(search.forecast()) == "gain 40, chances 0 0 1, walk away 0"
+  search.revise(1, 50)
+  expect search.next_action() == :choose(1) and search.forecast().expected_gain == Fraction(40)
+  expect search.plan == ExpiringSearch(options, 0).plan
+}
+
+test "a revised offer has to reach the fallback" {
+  var search = ExpiringSearch([unmarked(5, [0, 100])], 20)
+  search.record(0, 100)
+  search.revise(0, 19)
+  expect search.next_action() == :walk_away
+  expect summary(search.forecast()) == "gain 15, chances 0, walk away 1"
+  search.revise(0, 20)
+  expect search.next_action() == :choose(0)
+  expect summary(search.forecast()) == "gain 15, chances 1, walk away 0"
+}
+
+test "only a recorded offer can be revised, and no other value changes" {
+  var search = ExpiringSearch(List.filled(2, unmarked(5, [0, 100])), 0)
+  search.record(0, 100)
+  expect search.revise(1, 200) fails :not_inspected(1)
+  expect search.revise(2, 200) fails :no_such_option(2)
+  expect search.revise(-1, 200) fails :no_such_option(-1)
+  expect search.next_action() == :choose(0) and search.forecast().expected_gain == Fraction(95)
+  search.revise(0, 95)
+  expect search.found == [some(95), none]
+  expect search.next_action() == :choose(0) and search.forecast().expected_gain == Fraction(90)
+}
+
+test "an expired offer can be revised, but stays expired, and one that was passed over can't" {
+  var search = three_rolls()
+  search.record(0, 2)
+  search.record(2, 1)
+  search.revise(0, 100)
+  expect search.revise(1, 100) fails :not_inspected(1)
+  expect search.found == [some(100), none, some(1)]
+  expect search.has_expired(0) and search.next_action() == :choose(2)
+  expect summary(search.forecast()) == "gain 1, chances 0 0 1, walk away 0"
+}
