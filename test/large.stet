@@ -21,6 +21,26 @@ fn check_chances(forecast: Forecast) {
   if total != Fraction(1) { panic("the chances don't add up to one") }
 }
 
+// Raises every offer to one value, and then drops each below the fallback, in the order in which
+// the lasting search inspected them.
+fn check_revisions(edit lasting: LastingSearch, edit expiring: ExpiringSearch, inspected: [Size]) {
+  for option in reverse inspected {
+    lasting.revise(option, 1)
+    expiring.revise(option, 1)
+  }
+
+  if expiring.next_action() != :choose(inspected.size - 1) { panic("just the last offer is open") }
+  for option in inspected {
+    if lasting.next_action() != :choose(option) { panic("the first recorded should win a tie") }
+    lasting.revise(option, -1)
+    expiring.revise(option, -1)
+  }
+
+  if lasting.next_action() != :walk_away or expiring.next_action() != :walk_away {
+    panic("every offer was revised to below the fallback")
+  }
+}
+
 fn check(count: Size, rows: Size) {
   var rng = random.new(1)
   options = List.filled_by(count, _ => long_shot(rows, edit rng))
@@ -34,12 +54,19 @@ fn check(count: Size, rows: Size) {
     panic("keeping offers should gain more")
   }
 
-  while lasting.next_action() is :inspect(option) { lasting.record(option, -1) }
+  var inspected = List<Size>()
+  while lasting.next_action() is :inspect(option) {
+    lasting.record(option, -1)
+    inspected.push(option)
+  }
+
   while expiring.next_action() is :inspect(option) { expiring.record(option, -1) }
   if lasting.found.has(none) or expiring.found.has(none) { panic("an option was left out") }
   if lasting.next_action() != :walk_away or expiring.next_action() != :walk_away {
     panic("every offer was below the fallback")
   }
+
+  check_revisions(edit lasting, edit expiring, inspected)
 }
 
 fn main() {

@@ -24,3 +24,17 @@ pub fn Search.record(edit self, option: Int, value: Int) {
     :expiring(search) => search.record(option, value)
   }
 }
+
+pub fn Search.revise(edit self, option: Int, value: Int) {
+  match edit self {
+    :lasting(search) => search.revise(option, value)
+    :expiring(search) => search.revise(option, value)
+  }
+}
+
+pub fn Search.found(self) -> [Int?] {
+  match self {
+    :lasting(search) => search.found
+    :expiring(search) => search.found
+  }
+}

@@ -22,6 +22,9 @@ data Case {
   records: List<(Position, Value)>,
 } where records.size <= 2
 
+// These are tried after a case's records.
+type Change = record(Position, Value) | revise(Position, Value)
+
 fn Case.listed(self) -> [Sketch] { @sketches[..@last + 1] }
 
 fn Case.options(self) -> List<Option> { @listed().map(sketch => sketch.option()) }
@@ -182,16 +185,24 @@ fn History.in_hand(self, case: Case) -> Int? {
   best
 }
 
-// Makes the case's records, and checks that just the wrong ones are refused.
-fn begin(case: Case, edit search: Search) -> History {
+// Makes the case's records and then the changes, and checks that just the wrong ones are refused.
+fn begin(case: Case, changes: [Change], edit search: Search) -> History {
   var history = History { do_offers_expire: search is :expiring(_) }
-  for (option, value) in case.records {
-    if option <= case.last and history.can_inspect(option) {
-      search.record(option, value)
-      history.seen[option] = value
-    } else {
-      expect search.record(option, value) fails _
+  for change in case.records.map(((option, value)) => Change.record(option, value)) + changes {
+    match change {
+      :record(option, value) if option <= case.last and history.can_inspect(option) => {
+        search.record(option, value)
+        history.seen[option] = value
+      }
+      :revise(option, value) if history.seen.has(option) => {
+        search.revise(option, value)
+        history.seen[option] = value  // It keeps its place in the order.
+      }
+      :record(option, value) => expect search.record(option, value) fails _
+      :revise(option, value) => expect search.revise(option, value) fails _
     }
+
+    for option, value in search.found() { expect value == history.seen.get(option) }
   }
 
   history
@@ -247,9 +258,9 @@ fn expect_forecast_comes_true(case: Case, search: Search, history: History) {
   }
 }
 
-fn check_lasting(case: Case) {
+fn check_lasting(case: Case, changes: [Change] = []) {
   var search = Search.lasting(LastingSearch(case.options(), case.fallback))
-  history = begin(case, edit search)
+  history = begin(case, changes, edit search)
   expect_forecast_comes_true(case, search, history)
   expect search.next_action() == lasting_advice(case, history)
 
@@ -258,9 +269,9 @@ fn check_lasting(case: Case) {
   expect search.forecast().expected_gain == Fraction(best, scale(left))
 }
 
-fn check_expiring(case: Case) {
+fn check_expiring(case: Case, changes: [Change] = []) {
   var search = Search.expiring(ExpiringSearch(case.options(), case.fallback))
-  history = begin(case, edit search)
+  history = begin(case, changes, edit search)
   expect_forecast_comes_true(case, search, history)
   expect search.next_action() == expiring_advice(case, history)
 
@@ -304,26 +315,48 @@ fn random_sketch(edit rng: random.Rng) -> Sketch {
   }
 }
 
+fn random_case(edit rng: random.Rng) -> Case {
+  Case {
+    sketches: [
+      random_sketch(edit rng),
+      random_sketch(edit rng),
+      random_sketch(edit rng),
+      random_sketch(edit rng),
+    ],
+    last: rng.below(4),
+    fallback: if rng.below(2) == 0 { none } else { random_value(edit rng) },
+    records: List.filled_by(rng.below(3), _ => (Position(rng.below(4)), random_value(edit rng))),
+  }
+}
+
 // Generated cases lean toward the ends of their ranges, so these are spread evenly.
 test "both kinds agree with the model on 10,000 random cases, with and without marks" {
   set_time_limit(120s)
   var rng = random.new(1)
   for _ in 0..10_000 {
-    case = Case {
-      sketches: [
-        random_sketch(edit rng),
-        random_sketch(edit rng),
-        random_sketch(edit rng),
-        random_sketch(edit rng),
-      ],
-      last: rng.below(4),
-      fallback: if rng.below(2) == 0 { none } else { random_value(edit rng) },
-      records: List.filled_by(rng.below(3), _ => (Position(rng.below(4)), random_value(edit rng))),
-    }
-
+    case = random_case(edit rng)
     check_lasting(case.unmarked())
     check_lasting(case)
     check_expiring(case.unmarked())
     check_expiring(case)
+  }
+}
+
+fn random_change(edit rng: random.Rng) -> Change {
+  option = Position(rng.below(4))
+  value = random_value(edit rng)
+  if rng.below(4) == 0 { :record(option, value) } else { :revise(option, value) }
+}
+
+test "they also agree after a random mix of records and revisions" {
+  set_time_limit(120s)
+  var rng = random.new(2)
+  for _ in 0..10_000 {
+    case = random_case(edit rng)
+    changes = List.filled_by(1 + rng.below(12), _ => random_change(edit rng))
+    check_lasting(case.unmarked(), changes)
+    check_lasting(case, changes)
+    check_expiring(case.unmarked(), changes)
+    check_expiring(case, changes)
   }
 }
