@@ -373,6 +373,23 @@ pub fn ExpiringSearch.record(edit self, option: Int, value: Int) fails RecordErr
 // Replaces the value of an offer that was recorded, at no cost. The value needn't be in its table.
 // An expired offer can be revised too, but it stays expired.
 pub fn ExpiringSearch.revise(edit self, option: Int, value: Int) fails ReviseError {
+  claim never panics
+  claim succeeds == (0 <= option < @options.size and (old @found)[option] is not none)
+  claim if succeeds {
+    @found == (old @found).with_item_at(option, some(value))
+  } else {
+    identical(self, old self)
+  }
+
+  claim spent(@options, @found) == spent(old @options, old @found)
+  claim identical(@options, old @options) and @fallback == old @fallback
+  claim @plan == old @plan
+  claim every at in 0..@options.size { @has_expired(at) == (old self).has_expired(at) }
+
+  // A refusal gives the true reason.
+  claim if fails :no_such_option(at) { at == option and not 0 <= at < @options.size }
+  claim if fails :not_inspected(at) { at == option and @found.get(at) is some(none) }
+
   check_inspected(@found, option)
 
   if not @has_expired(option) { @latest = Offer { option, value } }

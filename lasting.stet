@@ -43,7 +43,9 @@ pub type LastingSearch {
   claim is_threshold_order(@order, @options)
   claim @next <= @order.size and every at in 0..@next { @found[@order[at]] is not none }
   claim @next == @order.size or @found[@order[@next]] is none
+  claim are_the_inspected(@recorded, @found)
   claim is_leader(@leader, @found, @fallback)
+  claim if @leader is some(offer) { is_first_of_equals(offer, @recorded, @found) }
   claim @has_marks == any option in @options { option.can_take_unseen }
   claim not @has_marks or @options.size <= max_candidates
 
@@ -78,6 +80,19 @@ spec fn is_leader(leader: Offer?, found: [Int?], fallback: Int?) -> Bool {
     every value in found {
       if value is some(seen) { not is_at_most(fallback, seen) }
     }
+  }
+}
+
+spec fn are_the_inspected(recorded: [Size], found: [Int?]) -> Bool {
+  (every at in recorded { at < found.size and found[at] is not none })
+    and every at, value in found { value is none or recorded.has(at) }
+}
+
+// Whether no equal offer was recorded before this one.
+spec fn is_first_of_equals(offer: Offer, recorded: [Size], found: [Int?]) -> Bool {
+  any turn in 0..recorded.size {
+    recorded[turn] == offer.option
+      and every at in recorded[..turn] { at < found.size and found[at] != offer.value }
   }
 }
 
@@ -210,6 +225,10 @@ pub fn LastingSearch.next_action(self) -> Action {
   }
 
   claim if result is :choose(at) { @leader is some(leader) and leader.option == at }
+  claim if result is :choose(option) and @found[option] is some(value) {
+    is_first_of_equals(Offer { option, value }, @recorded, @found)
+  }
+
   claim if result is :walk_away { @fallback is not none and @fallback == @in_hand() }
 
   // It doesn't walk away from an offer that's as good as the fallback.
@@ -322,6 +341,7 @@ pub fn LastingSearch.record(edit self, option: Int, value: Int) fails RecordErro
 
   // Of equal offers, the one that was recorded first stays in the lead.
   claim if old @leader is some(leader) and value <= leader.value { @leader == old @leader }
+  claim if succeeds { @recorded == old @recorded + [option] }
 
   check_uninspected(@found, option)
 
@@ -337,6 +357,22 @@ pub fn LastingSearch.record(edit self, option: Int, value: Int) fails RecordErro
 
 // Replaces the value of an offer that was recorded, at no cost. The value needn't be in its table.
 pub fn LastingSearch.revise(edit self, option: Int, value: Int) fails ReviseError {
+  claim never panics
+  claim succeeds == (0 <= option < @options.size and (old @found)[option] is not none)
+  claim if succeeds {
+    @found == (old @found).with_item_at(option, some(value))
+  } else {
+    identical(self, old self)
+  }
+
+  claim spent(@options, @found) == spent(old @options, old @found)
+  claim identical(@options, old @options) and @fallback == old @fallback
+  claim @recorded == old @recorded
+
+  // A refusal gives the true reason.
+  claim if fails :no_such_option(at) { at == option and not 0 <= at < @options.size }
+  claim if fails :not_inspected(at) { at == option and @found.get(at) is some(none) }
+
   check_inspected(@found, option)
 
   @found[option] = value
@@ -345,8 +381,22 @@ pub fn LastingSearch.revise(edit self, option: Int, value: Int) fails ReviseErro
 
 // The offers are weighed in the order in which they were recorded, since that settles ties.
 fn find_leader(recorded: [Size], found: [Int?], fallback: Int?) -> Offer? {
+  proved require are_the_inspected(recorded, found)
+  claim is_leader(result, found, fallback)
+  claim if result is some(offer) { is_first_of_equals(offer, recorded, found) }
+
   var leader: Offer? = none
-  for option in recorded {
+  for done, option in recorded {
+    invariant every at in recorded[..done] {
+      found[at] is some(value) and not takes_lead(value, leader, fallback)
+    }
+
+    invariant if leader is some(offer) {
+      is_first_of_equals(offer, recorded, found)
+        and found[offer.option] == offer.value
+        and is_at_most(fallback, offer.value)
+    }
+
     value = found[option] else panic("a recorded option has a value")
     if takes_lead(value, leader, fallback) { leader = Offer { option, value } }
   }
