@@ -376,7 +376,14 @@ pub fn LastingSearch.revise(edit self, option: Int, value: Int) fails ReviseErro
   check_inspected(@found, option)
 
   @found[option] = value
-  @leader = find_leader(@recorded, @found, @fallback)
+  if takes_lead(value, @leader, @fallback) {
+    // No other offer equals it, so its own turn shows that it's the first.
+    prove @recorded.find(option) is some(turn)
+      and every at in @recorded[..turn] { @found[at] != value }
+    @leader = Offer { option, value }
+  } else if @leader is some(leader) and (leader.option == option or leader.value == value) {
+    @leader = find_leader(@recorded, @found, @fallback)
+  }
 }
 
 // The offers are weighed in the order in which they were recorded, since that settles ties.
