@@ -44,10 +44,28 @@ shown below. demo/main.stet has an example of each kind of search, and one with 
 | `option.average()` | The exact average of its table. |
 | `search.next_action()` | Returns `:inspect(option)`, `:choose(option)`, `:take_unseen(option)` or `:walk_away`. |
 | `search.record(option, value)` | Records what you found. You needn't have followed the advice, and the value needn't be in the table. It fails if the option is unknown, already inspected or expired. |
+| `search.revise(option, value)` | Replaces a value that you recorded. It fails with a `ReviseError`, which is `:no_such_option(option)` or `:not_inspected(option)`. |
 | `search.forecast()` | How the search ends if you follow the advice from here: `expected_gain`, `chance_of(option)`, `chance_of_taking_unseen(option)` and `chance_of_walking_away()`. The gain is net of all inspections, including those already recorded. |
 
 Thresholds, averages, gains and chances are `Fraction`s, which print as `4/5` and have `==`,
 `compare`, `add`, `to_fixed(places)` and `to_float()`.
+
+### Revising an offer
+If a seller comes back with a new figure, or you mistyped one, revise it. That's free in either kind
+of search, and you can do it again. The value can be higher or lower, and needn't be in the table.
+The advice and the forecast then use the new value, even if the advice had been to stop.
+
+```stet
+var search = LastingSearch([safe, risky], fallback: 0)
+search.record(1, 240)
+Console.print("{search.next_action()}")  // choose(1)
+
+search.revise(1, 24)
+Console.print("{search.next_action()}, {search.forecast().expected_gain}")  // inspect(0), 85/2
+```
+
+Of equal offers, the one that was first recorded wins, and revising doesn't change that order. An
+expired offer can be revised too. That changes `search.found[option]`, but the offer stays expired.
 
 ### Taking an option unseen
 Mark an option with `can_take_unseen: true` if you could take it without inspecting it. That costs
@@ -96,8 +114,11 @@ as given.
 - At an option's threshold, the expected improvement equals the cost exactly. Inspecting is worth
   its cost for every value in hand below the threshold, and for no other.
 - No option is inspected twice: it's never advised again, and a second record is refused.
-- Making an option, asking for advice and recording a value never panic.
-- When an option, a search or a record is refused, the reason that's given is true.
+- Making an option, asking for advice, and recording or revising a value never panic.
+- When an option, a search, a record or a revision is refused, the reason that's given is true.
+- A revision is accepted exactly when its option has been inspected, and replaces that value. It
+  changes no other value, nor what's been spent, the options or the fallback. A refused one changes
+  nothing. All of the rules here hold after any revisions.
 - The advice is never to choose an offer that's below the fallback or another open offer, nor to walk
   away from an open offer that's as good as the fallback.
 - No ending is advised that's worth less than the average of an option that could be taken unseen.
@@ -124,6 +145,7 @@ as given.
 
 **When offers expire**
 - An expired option is never chosen or inspected, and its chance is 0.
+- A revision changes neither the plan nor which options have expired.
 - The plan is the one that working backward gives, as backward.stet defines it. An option is worth
   inspecting exactly when that beats passing it over and, if it's marked, taking it unseen. Otherwise
   a marked one is taken unseen exactly when that beats passing it over. An offer is acceptable exactly
@@ -154,7 +176,7 @@ Forecasts are compared with these, for both kinds of search unless it says other
 
 | Where | On what | Compared with |
 |-|-|-|
-| tests/model.tests | Up to 4 options of 3 rows, with small numbers that often tie, with and without marks | Trying every plan and every combination of outcomes. The advice is compared too |
+| tests/model.tests | Up to 4 options of 3 rows, with small numbers that often tie, with and without marks and revisions | Trying every plan and every combination of outcomes. The advice is compared too |
 | tests/one_step.tests | Up to 12 options of 7 rows, with numbers from the whole range of an Int, with and without marks. A lasting search with marks has up to 7 | The package's own forecasts after each possible next step |
 | test/marked.stet | A lasting search of 12 marked options of 20 rows | The package's own forecasts after the advised step |
 | test/known_answers.stet | 1,000 to 3,000 identical unmarked options, and tables of 20,000 rows | Exact formulas |
