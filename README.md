@@ -106,6 +106,9 @@ the time to make an expiring search. These are for the hardest tables that we tr
 | Printing them with `to_fixed(4)` | 0.001 s | 0.03 s |
 | A lasting forecast, with 19-digit weights | 0.3 s | 30 s and 860 MB |
 
+A revision takes constant time, unless it lowers or equals a lasting search's best offer. Then it
+goes through the recorded offers once, which takes about 0.1 ms for 100,000 of them.
+
 ## What's proved
 The proofs cover every input, for calls that return. They take the arithmetic of Stet's `big` package
 as given.
