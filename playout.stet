@@ -83,6 +83,8 @@ internal fn play_out(
     invariant playout.total() + walk_away_share.value() == plan.scale.value()
     invariant playout.fits(candidates) and playout.shares.size == option_count
     invariant every moves in plan.later_moves { takes_only_marked(moves, candidates) }
+
+    // Only a candidate or the offer that's held ever gets a share.
     invariant every at, share in playout.shares {
       share.value() == 0 or is_candidate(at, candidates) or held?.option == at
     }

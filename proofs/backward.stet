@@ -57,6 +57,7 @@ pub proof fn nothing_free_is_better(options: [Option], from: Int, fallback: Int?
   claim every at in from..options.size {
     if options[at].can_take_unseen { not is_less(best, worth_unseen(options[at])) }
   } by {
+    // That option can be reached for free, by passing over those before it.
     earlier_is_no_worse(options, from, at, fallback, worth_unseen(options[at]))
   }
 
