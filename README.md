@@ -110,66 +110,75 @@ A revision takes constant time, unless it lowers or equals a lasting search's be
 goes through the recorded offers once, which takes about 0.1 ms for 100,000 of them.
 
 ## What's proved
-The proofs cover every input, for calls that return. They take the arithmetic of Stet's `big` package
-as given.
+The proofs cover every input, for calls that return, and still hold after revisions. They take the
+arithmetic of Stet's `big` package as given.
+
+**An expiring search is proved to give the best advice and a true forecast. For a lasting search, both
+are only tested,** apart from the rules below.
+
+Here an *offer* is a value that you've recorded, and it's *open* unless it has expired. What's *in
+hand* is the best of the open offers and the fallback. An *ending* is choosing an offer, taking an
+option unseen or walking away.
 
 **Both kinds of search**
-- At an option's threshold, the expected improvement equals the cost exactly. Inspecting is worth
-  its cost for every value in hand below the threshold, and for no other.
+- At an option's threshold, what you can expect to gain by inspecting it equals its cost. Inspecting
+  it beats keeping what's in hand exactly when that's below the threshold.
 - No option is inspected twice: it's never advised again, and a second record is refused.
 - Making an option, asking for advice, and recording or revising a value never panic.
 - When an option, a search, a record or a revision is refused, the reason that's given is true.
 - A revision is accepted exactly when its option has been inspected, and replaces that value. It
   changes no other value, nor what's been spent, the options or the fallback. A refused one changes
-  nothing. All of the rules here hold after any revisions.
+  nothing.
 - The advice is never to choose an offer that's below the fallback or another open offer, nor to walk
   away from an open offer that's as good as the fallback.
-- No ending is advised that's worth less than the average of an option that could be taken unseen.
-  What's taken unseen averages at least the fallback, and more than every open offer.
+- The advice is never to end with less than the average of an option that you could take unseen.
+  What it takes unseen averages at least the fallback, and more than every open offer.
 - The advice is to take an option unseen only if it's marked, uninspected and hasn't expired. Any
-  other has no chance of being taken unseen, and that chance is never more than the option's own.
+  other has no chance of being taken unseen. `chance_of_taking_unseen` never exceeds `chance_of`.
 - An option's average is exact.
 - With no fallback, the advice is never to walk away, and the chance of that is 0.
 - The chances of all endings add up to exactly one, and none is negative.
 - Fractions are compared and added exactly, and reducing one keeps its value.
 
 **When offers stay available**
-- The search settles for an inspected offer or the fallback exactly when the best of those reaches
-  every remaining threshold, and every remaining marked option's average.
-- It only asks to inspect an option whose threshold is above what's in hand. Unless a remaining
-  marked average beats what's in hand, that's the highest threshold, or in a tie, the first listed.
+- The advice is to settle for what's in hand exactly when that reaches the threshold of every
+  uninspected option, and the average of each of those that's marked.
+- It only asks to inspect an option whose threshold is above what's in hand. It picks the highest
+  threshold, and the first listed in a tie, unless you could take an option unseen for more than
+  what's in hand.
 - Of equal offers, the one that was recorded first is chosen. Of marked options with equal averages,
   the first listed that remains is the one that's taken unseen.
 - A search is refused for its size exactly when it has more than 12 options, and one is marked.
 - A forecast gives no chance to an offer that's been beaten, to an option that's worth neither
   inspecting nor taking unseen, or to walking away from an offer that's as good as the fallback.
 - Once the advice is to choose an offer or walk away, that ending's chance is 1, and the gain is its
-  value less what's been spent. With any other advice, the chances and the gain are only tested.
+  value less what's been spent.
 
 **When offers expire**
 - An expired option is never chosen or inspected, and its chance is 0.
 - A revision changes neither the plan nor which options have expired.
-- The plan is the one that working backward gives, as backward.stet defines it. An option is worth
-  inspecting exactly when that beats passing it over and, if it's marked, taking it unseen. Otherwise
-  a marked one is taken unseen exactly when that beats passing it over. An offer is acceptable exactly
-  when it's as good as going on.
-- The advice is to choose the open offer if it's acceptable, or else to inspect or take the first
-  option to come that the plan doesn't pass over, or else to walk away.
+- At each option, the plan does whichever is worth most, by working backward (backward.stet). In a
+  tie it prefers passing the option over, then taking it unseen if it's marked, then inspecting it.
+- An offer is acceptable exactly when it's as good as going on.
+- The advice is to choose the open offer if it's acceptable. If not, it's the plan's step for the next
+  option that isn't passed over, or to walk away if there's none.
 - Each chance and the expected gain are exactly those of following that plan.
 - No strategy can expect more, even one that depends on all that it has seen (strategy.stet).
 
 ## What's checked at run time
 The proofs rely on these checks, each of which would panic rather than give a wrong answer.
 - Whenever an expiring search is made, that going on is never worth more than the highest Int.
-- In every forecast, that each step's weights divide exactly. Unless it's a lasting one in which
-  marks still matter, also that they're in range.
+- In every forecast, that sharing out the chances leaves no remainder, and in most, that each step's
+  chance is from 0 to 1.
 - Whenever fractions are reduced or brought to one denominator, that the common factor divides
   exactly.
 
 ## What's only tested
-- For a lasting search whose advice is to inspect or to take an option unseen: the chance of each
-  ending that can happen, the expected gain, and that no other plan gains more. While a marked average
-  beats what's in hand, so is the choice of whether to inspect and which one, including in a tie.
+- That no plan gains more than following a lasting search's advice.
+- A lasting search's expected gain, and the size of each chance, while its advice is to inspect or to
+  take an option unseen.
+- Whether a lasting search inspects, and which option, while you could take one unseen for more than
+  what's in hand.
 - That making a search, forecasting and working with fractions don't panic.
 - That a reduced fraction is in lowest terms, printing one, and converting it to a float.
 - That a sum has the least common denominator, and a forecast's is at most the product of the tables'
