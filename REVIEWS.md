@@ -32,3 +32,39 @@ README.md or NOTES.md already names both of these, but they could hurt a user.
    README.md, whose table stops at 500 rows, but someone who lists past sales as rows could get there.
    Repeated values count too: with one option marked, 5,000 rows of just 5 values took 3.6 s, against
    0.01 s for 5 weighted rows. Is that acceptable, with a limit on options and none on rows?
+
+## 2027-01-08, at de94de3
+**No bug found.** This second review looked where the one above didn't.
+
+### What I tried
+All of it went through a separate project that added the package by README.md's `stet add` line.
+- Following the advice down every path of 30,000 random searches of up to 12 options, of both kinds,
+  with and without marks, records and revisions. The 98,000 paths added up to exactly the forecast
+  gains and chances. None inspected an option twice or ended with an expired one.
+- 600 lasting searches of 13 to 150 options, full of ties, after records and revisions. Their forecasts
+  agreed with a separate model that follows the search forward in exact fractions.
+- Changing one thing in each of 4,000 searches. The advice and the chances stayed the same when I
+  shifted the values to either end of an Int, changed the unit, or split and shuffled the rows. The
+  gain never fell for a new mark, a lower cost or offers that last, and reversing a lasting search's
+  options didn't change it.
+- Releasing a caller, matching on its failures, `==` on unreduced fractions inside lists, tuples and
+  records, rounding to a million places, and 32 tasks that each work on a copy of one search.
+- README.md's times for forecasts and revisions, which were about right. Forecasting 1,000 options of
+  1,000 rows took 3 s, and so did 100,000 records against an expiring search's advice, asking again
+  after each. Adding up or sorting 10,000 chances took under 1 s.
+
+### For the owner to decide
+The two above are still open, and here are two more.
+
+3. **A large forecast can fill memory within seconds.** Take 40,000 options that each cost 3 and are
+   worth 0 with weight 999 or 10,000 with weight 1, and a fallback of 0. One forecast of either kind
+   took 1.9 GB in under 4 s. README.md says that memory grows with the square, so 100,000 would need
+   about 12 GB, and nothing refuses that. How the weights are written counts too. A lasting forecast of
+   20,000 options, each costing 5 and worth 0 or 100, took 44 MB with both weights 1, but 950 MB with
+   both 500,000, though the chances are the same. Is that an acceptable price for exact forecasts?
+4. **A value that's recorded for the wrong option can't be taken back.** Make an expiring search of
+   three options, each costing 5 and worth 0 or 100, with a fallback of 0. Record 10 for option 2, when
+   you meant option 0. Options 0 and 1 expire, so recording or revising option 0 is refused, and the
+   advice is to choose 2, for a gain of 5. The right record gives "inspect 1", for 125/2. That follows
+   the rules, and the ticket only asks to mend a mistyped value. But a caller who kept no copy has to
+   make the search again and repeat every record. Should there be a way to withdraw a record?
