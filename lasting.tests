@@ -247,3 +247,11 @@ test "with no fallback, an offer that's revised to the lowest Int is still chose
   search.revise(0, Int.min_value())
   expect search.advice() == "choose(0) for -9223372036854775813"
 }
+
+test "an offer can still be revised after a later one is recorded" {
+  var search = LastingSearch(List.filled(2, unmarked(5, [0, 100])), 0)
+  search.record(0, 0)
+  search.record(1, -1)
+  search.revise(0, 1000)
+  expect search.next_action() == :choose(0) and search.forecast().expected_gain == Fraction(990)
+}
