@@ -374,7 +374,10 @@ pub fn ExpiringSearch.record(edit self, option: Int, value: Int) fails RecordErr
 // An expired offer can be revised too, but it stays expired.
 pub fn ExpiringSearch.revise(edit self, option: Int, value: Int) fails ReviseError {
   claim never panics
-  claim succeeds == (0 <= option < @options.size and (old @found)[option] is not none)
+  claim succeeds
+    == (0 <= option < @options.size
+      and (old @found)[option] is not none
+      and not (old self).has_expired(option))
   claim if succeeds {
     @found == (old @found).with_item_at(option, some(value))
   } else {
@@ -385,6 +388,11 @@ pub fn ExpiringSearch.revise(edit self, option: Int, value: Int) fails ReviseErr
   claim identical(@options, old @options) and @fallback == old @fallback
   claim @plan == old @plan
   claim every at in 0..@options.size { @has_expired(at) == (old self).has_expired(at) }
+
+  // One that's accepted is never ignored.
+  claim if succeeds and is_as_good(value, best_worth(@options, option + 1, @fallback)) {
+    @next_action() == :choose(option)
+  }
 
   // A refusal gives the true reason.
   claim if fails :no_such_option(at) { at == option and not 0 <= at < @options.size }

@@ -369,6 +369,9 @@ pub fn LastingSearch.revise(edit self, option: Int, value: Int) fails ReviseErro
   claim identical(@options, old @options) and @fallback == old @fallback
   claim @recorded == old @recorded
 
+  // One that's accepted is never ignored.
+  claim if succeeds { @in_hand() is some(best) and best >= value }
+
   // A refusal gives the true reason.
   claim if fails :no_such_option(at) { at == option and not 0 <= at < @options.size }
   claim if fails :not_inspected(at) { at == option and @found.get(at) is some(none) }

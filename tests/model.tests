@@ -174,6 +174,8 @@ fn History.can_inspect(self, option: Int) -> Bool {
   not @seen.has(option) and not @has_expired(option)
 }
 
+fn History.can_revise(self, option: Int) -> Bool { @seen.has(option) and not @has_expired(option) }
+
 fn History.spent(self, case: Case) -> Int { @seen.keys().sum(option => case.sketches[option].cost) }
 
 fn History.in_hand(self, case: Case) -> Int? {
@@ -194,7 +196,7 @@ fn begin(case: Case, changes: [Change], edit search: Search) -> History {
         search.record(option, value)
         history.seen[option] = value
       }
-      :revise(option, value) if history.seen.has(option) => {
+      :revise(option, value) if history.can_revise(option) => {
         search.revise(option, value)
         history.seen[option] = value  // It keeps its place in the order.
       }
