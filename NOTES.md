@@ -1,9 +1,7 @@
 # Notes
 
 ## Open questions
-- Should revising an expired offer reopen it? The ticket lets me revise any recorded offer, and says
-  to choose one that's now good enough, but rule 4 says that an expired offer is never chosen. Rule 4
-  is kept: the value found changes, and the advice and the forecast don't.
+None.
 
 ## Rules that must always hold
 1. An option's threshold is the value in hand that makes inspecting it pointless: from there up,
@@ -20,7 +18,8 @@
 8. I'm only told to take an option unseen if I marked it, and it's neither inspected nor expired.
    Any other has no chance of being taken unseen.
 9. A revision changes no other option's value, and never what I've spent.
-10. A refused revision changes nothing.
+10. A revision is accepted exactly when its offer has been recorded and hasn't expired, and a refused
+    one changes nothing.
 
 ## Other rules
 - A search is of one kind: all of its offers stay available, or all of them expire.
@@ -43,11 +42,12 @@
 - A search with no options walks away, and is refused if it has no fallback.
 - Choosing, or taking an option unseen, doesn't close a search. More inspections can be recorded
   after the advice to stop.
-- Any recorded offer can be revised for free, to any value, and any number of times. The advice and
+- Any open offer can be revised for free, to any value, and any number of times. The advice and
   the forecast are then as if I'd recorded that value in the first place, even after advice to stop.
 - Of equal offers, the one first recorded wins. Revising doesn't change that order.
-- Revising an offer neither reopens it nor makes another expire.
-- Revising is refused if the option doesn't exist or hasn't been inspected, and the reason says
-  which. One that was passed over, or that I was told to take unseen, hasn't been inspected.
+- A revision never reopens an offer, nor makes one expire.
+- Revising is refused if the option doesn't exist, hasn't been inspected or has expired, and the
+  reason is the first of those that's true. One that was passed over, or that I was told to take
+  unseen, hasn't been inspected.
 - Asking for either chance of an option that doesn't exist panics, and so does making a fraction
   whose denominator isn't positive.

@@ -44,7 +44,7 @@ shown below. demo/main.stet has an example of each kind of search, and one with 
 | `option.average()` | The exact average of its table. |
 | `search.next_action()` | Returns `:inspect(option)`, `:choose(option)`, `:take_unseen(option)` or `:walk_away`. |
 | `search.record(option, value)` | Records what you found. You needn't have followed the advice, and the value needn't be in the table. It fails if the option is unknown, already inspected or expired. |
-| `search.revise(option, value)` | Replaces a value that you recorded. It fails with a `ReviseError`, which is `:no_such_option(option)` or `:not_inspected(option)`. |
+| `search.revise(option, value)` | Replaces a value that you recorded. It fails with a `ReviseError`, which is the first that's true of `:no_such_option(option)`, `:not_inspected(option)` and `:expired(option)`. |
 | `search.forecast()` | How the search ends if you follow the advice from here: `expected_gain`, `chance_of(option)`, `chance_of_taking_unseen(option)` and `chance_of_walking_away()`. The gain is net of all inspections, including those already recorded. |
 
 Thresholds, averages, gains and chances are `Fraction`s, which print as `4/5` and have `==`,
@@ -64,8 +64,8 @@ search.revise(1, 24)
 Console.print("{search.next_action()}, {search.forecast().expected_gain}")  // inspect(0), 85/2
 ```
 
-Of equal offers, the one that was first recorded wins, and revising doesn't change that order. An
-expired offer can be revised too. That changes `search.found[option]`, but the offer stays expired.
+Of equal offers, the one that was first recorded wins, and revising doesn't change that order.
+Revising an expired offer is refused, whatever the new value, since a revision never reopens one.
 
 ### Taking an option unseen
 Mark an option with `can_take_unseen: true` if you could take it without inspecting it. That costs
@@ -126,9 +126,9 @@ option unseen or walking away.
 - No option is inspected twice: it's never advised again, and a second record is refused.
 - Making an option, asking for advice, and recording or revising a value never panic.
 - When an option, a search, a record or a revision is refused, the reason that's given is true.
-- A revision is accepted exactly when its option has been inspected, and replaces that value. It
-  changes no other value, nor what's been spent, the options or the fallback. A refused one changes
-  nothing.
+- A revision is accepted exactly when its offer has been recorded and hasn't expired, and replaces
+  that value. It changes no other value, nor what's been spent, the options or the fallback. A refused
+  one changes nothing.
 - The advice is never to choose an offer that's below the fallback or another open offer, nor to walk
   away from an open offer that's as good as the fallback.
 - The advice is never to end with less than the average of an option that you could take unseen.

@@ -370,8 +370,7 @@ pub fn ExpiringSearch.record(edit self, option: Int, value: Int) fails RecordErr
   @latest = Offer { option, value }
 }
 
-// Replaces the value of an offer that was recorded, at no cost. The value needn't be in its table.
-// An expired offer can be revised too, but it stays expired.
+// Replaces the value of the offer that's still open, at no cost. The value needn't be in its table.
 pub fn ExpiringSearch.revise(edit self, option: Int, value: Int) fails ReviseError {
   claim never panics
   claim succeeds
@@ -397,11 +396,15 @@ pub fn ExpiringSearch.revise(edit self, option: Int, value: Int) fails ReviseErr
   // A refusal gives the true reason.
   claim if fails :no_such_option(at) { at == option and not 0 <= at < @options.size }
   claim if fails :not_inspected(at) { at == option and @found.get(at) is some(none) }
+  claim if fails :expired(at) {
+    at == option and @found.get(at) is some(some(_)) and @has_expired(at)
+  }
 
   check_inspected(@found, option)
+  if @has_expired(option) { fail ReviseError.expired(option) }
 
-  if not @has_expired(option) { @latest = Offer { option, value } }
   @found[option] = value
+  @latest = Offer { option, value }
 }
 
 // Returns how the search will end if its advice is followed from here on.

@@ -201,7 +201,7 @@ test "neither an expired offer nor an option that was passed over can be revised
   var search = three_rolls()
   search.record(0, 2)
   search.record(2, 1)
-  expect search.revise(0, 100) fails _
+  expect search.revise(0, 100) fails :expired(0)
   expect search.revise(1, 100) fails :not_inspected(1)
   expect search.found == [some(2), none, some(1)]
   expect search.has_expired(0) and search.next_action() == :choose(2)
@@ -212,8 +212,8 @@ test "revising an expired offer is refused, whatever the new value" {
   var search = ExpiringSearch(List.filled(2, unmarked(5, [0, 100])), 0)
   search.record(0, 0)
   search.record(1, -1)
-  expect search.revise(0, 1000) fails _
-  expect search.revise(0, 0) fails _
+  expect search.revise(0, 1000) fails :expired(0)
+  expect search.revise(0, 0) fails :expired(0)
   expect search.found[0] == 0 and search.next_action() == :walk_away
   expect summary(search.forecast()) == "gain -10, chances 0 0, walk away 1"
   search.revise(1, 1000)
@@ -226,7 +226,7 @@ test "an offer can be revised until it expires, and the other reasons for refusi
   expect search.next_action() == :inspect(1)
   search.revise(0, 20)
   search.record(2, 30)
-  expect search.revise(0, 50) fails _
+  expect search.revise(0, 50) fails :expired(0)
   expect search.revise(1, 50) fails :not_inspected(1)
   expect search.revise(3, 50) fails :not_inspected(3)
   expect search.revise(4, 50) fails :no_such_option(4)

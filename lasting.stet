@@ -375,6 +375,7 @@ pub fn LastingSearch.revise(edit self, option: Int, value: Int) fails ReviseErro
   // A refusal gives the true reason.
   claim if fails :no_such_option(at) { at == option and not 0 <= at < @options.size }
   claim if fails :not_inspected(at) { at == option and @found.get(at) is some(none) }
+  claim never fails :expired(_)
 
   check_inspected(@found, option)
 

@@ -32,13 +32,14 @@ internal fn check_uninspected(found: [Int?], option: Int) fails RecordError {
   if earlier is not none { fail RecordError.already_inspected(option) }
 }
 
-pub type ReviseError = no_such_option(Int) | not_inspected(Int)
+pub type ReviseError = no_such_option(Int) | not_inspected(Int) | expired(Int)
 
 ReviseError is Shown {
   fn text(self) -> Text {
     match self {
       :no_such_option(option) => "there's no option {option}"
       :not_inspected(option) => "option {option} hasn't been inspected"
+      :expired(option) => "option {option} has expired, so its offer can't be revised"
     }
   }
 }

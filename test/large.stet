@@ -21,19 +21,29 @@ fn check_chances(forecast: Forecast) {
   if total != Fraction(1) { panic("the chances don't add up to one") }
 }
 
-// Raises every offer to one value, and then drops each below the fallback, in the order in which
-// the lasting search inspected them.
+fn revise_if_open(edit search: ExpiringSearch, option: Size, value: Int) {
+  is_open = option == search.options.size - 1
+  search.revise(option, value) catch :expired(_) {
+    if is_open { panic("the last offer should still be open") }
+    return
+  }
+
+  if not is_open { panic("an expired offer was revised") }
+}
+
+// Raises every open offer to one value, and then drops each below the fallback, in the order in
+// which the lasting search inspected them.
 fn check_revisions(edit lasting: LastingSearch, edit expiring: ExpiringSearch, inspected: [Size]) {
   for option in reverse inspected {
     lasting.revise(option, 1)
-    expiring.revise(option, 1)
+    revise_if_open(edit expiring, option, 1)
   }
 
   if expiring.next_action() != :choose(inspected.size - 1) { panic("just the last offer is open") }
   for option in inspected {
     if lasting.next_action() != :choose(option) { panic("the first recorded should win a tie") }
     lasting.revise(option, -1)
-    expiring.revise(option, -1)
+    revise_if_open(edit expiring, option, -1)
   }
 
   if lasting.next_action() != :walk_away or expiring.next_action() != :walk_away {

@@ -13,4 +13,5 @@ test "a refusal says what's wrong, and names the row or the option" {
   expect "{RecordError.expired(0)}" == "option 0 expired when a later one was inspected"
   expect "{ReviseError.no_such_option(-1)}" == "there's no option -1"
   expect "{ReviseError.not_inspected(1)}" == "option 1 hasn't been inspected"
+  expect "{ReviseError.expired(0)}" == "option 0 has expired, so its offer can't be revised"
 }
