@@ -20,6 +20,8 @@ None.
 9. A revision changes no other option's value, and never what I've spent.
 10. A revision is accepted exactly when its offer has been recorded and hasn't expired, and a refused
     one changes nothing.
+11. Two tables that give each value the same chance give the same thresholds, averages, advice and
+    forecasts, and searching with them takes about the same time and memory.
 
 ## Other rules
 - A search is of one kind: all of its offers stay available, or all of them expire.

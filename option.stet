@@ -2,6 +2,7 @@
 
 import big { Integer }
 import ./fraction { Fraction }
+import ./odds { have_same_odds, simplest_form }
 
 part proofs/average, proofs/threshold
 
@@ -23,8 +24,10 @@ OptionError is Shown {
 
 pub type Option {
   pub readonly cost: Int,
-  // The rows that can happen, with the highest value first.
+  // A row for each value that can happen, with the highest first, and the weights in lowest terms.
+  // A weight that's still too large for an Int takes several rows, all but the last of them full.
   pub readonly outcomes: List<Outcome>,
+  // The sum of those weights.
   pub readonly total_weight: Integer,
   // The least value in hand that makes inspecting this option pointless.
   pub readonly threshold: Fraction,
@@ -72,10 +75,7 @@ pub fn Option.new(cost: Int, table: [Outcome], can_take_unseen: Bool = false) ->
     result.cost == cost and result.can_take_unseen == can_take_unseen
   }
 
-  claim if succeeds {
-    is_permutation(result.outcomes, table.filter(row => row.weight > 0))
-  }
-
+  claim if succeeds { have_same_odds(result.outcomes, table) }
   claim if succeeds { is_threshold(result.threshold, cost, table) }
 
   // A refusal gives a true reason.
@@ -85,11 +85,9 @@ pub fn Option.new(cost: Int, table: [Outcome], can_take_unseen: Bool = false) ->
 
   if cost < 0 { fail :negative_cost }
   if table.find_where(row => row.weight < 0) is some(at) { fail :negative_weight(at) }
+  if table.all(row => row.weight == 0) { fail :no_possible_value }
 
-  var outcomes = table.filter(row => row.weight > 0)
-  if outcomes.is_empty() { fail :no_possible_value }
-  outcomes.sort_with((a, b) => a.value > b.value)
-
+  outcomes = simplest_form(table)
   total_weight = weight_of(outcomes)
   proof weight_is_bounded(outcomes)
   threshold = find_threshold(outcomes, cost)
