@@ -8,7 +8,7 @@
 
 import big { Integer }
 import ./fraction { Fraction }
-import ./option { Option, Outcome, reached_average_is_lower, times_weight }
+import ./option { Option, Outcome, reached_average_is_lower, times_weight, weight_of }
 
 part proofs/lookahead
 
@@ -240,18 +240,18 @@ fn Prospect.add_rows(edit self, place: Size, value: Int, choices: [Choice]) {
   claim @rows.size <= (old @rows).size
   claim if (old self).starts_at(value) { @rows.size < (old @rows).size }
 
-  while @rows.first() is some(row) and row.value == value {
-    decreases @rows.size
+  count = @rows.find_where(row => row.value != value) else @rows.size
+  if count == 0 { return }
 
-    for rest, edit total in @winning_worths {
-      if not is_member(rest, place) and choices[rest].worth is some(worth) {
-        total = total.add(worth.mul_int(row.weight))
-      }
+  weight = weight_of(@rows[..count])
+  for rest, edit total in @winning_worths {
+    if not is_member(rest, place) and choices[rest].worth is some(worth) {
+      total = total.add(times_weight(worth, weight))
     }
-
-    @losing_weight = @losing_weight.sub_int(row.weight)
-    @rows = @rows[1..]
   }
+
+  @losing_weight = @losing_weight.sub(weight)
+  @rows = @rows[count..]
 }
 
 // Returns the best choice for each subset, with this value in hand. A choice has to be strictly

@@ -25,28 +25,35 @@ fn check_coins(rows: [(Int, Int)]) {
   check_coin_forecast(expiring.forecast())
 }
 
-// The rows go round five values. Returns how long it takes to advise and to forecast.
-fn time_past_sales(rows: Size) -> Duration {
+// The rows go round five values.
+fn past_sales(rows: Size, weigh: fn(Size) -> Int) -> LastingSearch {
   options = List.filled_by(12, at => {
-    table = List.filled_by(rows, row => Outcome { value: row % 5 * 1000 + at, weight: 1 })
+    table = List.filled_by(rows, row => Outcome { value: row % 5 * 1000 + at, weight: weigh(row) })
     Option(100, table, can_take_unseen: at == 0)
   })
 
-  start = Clock.monotonic()
-  search = LastingSearch(options, 0)
-  if search.next_action() != :inspect(11) { panic("the last option should be inspected") }
-  if search.forecast().expected_gain != Fraction(847_502_092_166, 244_140_625) {
-    panic("the gain from past sales is wrong")
-  }
+  LastingSearch(options, 0)
+}
 
+fn time_to_answer(search: LastingSearch) -> Duration {
+  start = Clock.monotonic()
+  if search.next_action() != :inspect(11) { panic("the last option should be inspected") }
+  if search.forecast().expected_gain.to_fixed(4) != "3471.3686" { panic("the gain is wrong") }
   Clock.monotonic() - start
 }
 
-// The extra second allows for a busy machine.
 fn check_past_sales() {
-  plain = time_past_sales(rows: 5)
-  repeated = time_past_sales(rows: 5000)
-  if repeated > plain * 3 + 1s { panic("repeated rows took {repeated}, against {plain}") }
+  repeated = past_sales(5000, _ => 1)
+  if repeated.forecast().expected_gain != Fraction(847_502_092_166, 244_140_625) {
+    panic("the gain from past sales isn't exact")
+  }
+
+  // The extra second allows for a busy machine.
+  limit = time_to_answer(past_sales(5, _ => 1)) * 3 + 1s
+  if time_to_answer(repeated) > limit { panic("repeated rows took too long") }
+
+  too_heavy_to_merge = past_sales(5000, row => Int.max_value() - row * row % 997)
+  if time_to_answer(too_heavy_to_merge) > limit { panic("heavy repeated rows took too long") }
 }
 
 fn main() {
