@@ -48,8 +48,21 @@ pub fn Fraction.compare(self, other: Fraction) -> Int {
   claim -1 <= result <= 1
   claim (result < 0) == @is_below(other) and (result > 0) == other.is_below(self)
 
+  if small_product(@numerator, other.denominator) is some(left)
+      and small_product(other.numerator, @denominator) is some(right) {
+    return if left > right { 1 } else if left < right { -1 } else { 0 }
+  }
+
   if @denominator == other.denominator { return @numerator.compare(other.numerator) }
   @numerator.mul(other.denominator).compare(other.numerator.mul(@denominator))
+}
+
+// Returns none if the numbers are large. Unlike `mul` it allocates nothing, which speeds up sorting
+// by threshold.
+fn small_product(a: Integer, b: Integer) -> i128? {
+  claim if result is some(product) { product == a.value() * b.value() }
+
+  (try a.to_i128()).checked_mul(try b.to_int())
 }
 
 pub spec fn Fraction.is_below(self, other: Fraction) -> Bool {

@@ -15,6 +15,14 @@ test "fractions are compared by value" (a: Small, b: Positive, c: Small, d: Posi
   expect Fraction(a, b).is_at_most(c) == (a <= c * b)
 }
 
+test "a comparison is the same however long the parts are" (a: Int, b: Positive, c: Int) {
+  for bits in [0, 32, 56, 64, 128] {
+    long = Fraction.of(Integer.from_int(a).shl(bits), Integer.from_int(b).shl(bits))
+    expect long.compare(Fraction(c, 7)) == (i128(a) * 7 - i128(c) * b).sign()
+    expect Fraction(a, b).compare(long) == 0
+  }
+}
+
 test "sums are exact" (a: Small, b: Positive, c: Small, d: Positive) {
   expect Fraction(a, b).add(Fraction(c, d)) == Fraction(a * d + c * b, b * d)
   expect Fraction(a, b).add(Fraction(c, b)) == Fraction(a + c, b)
