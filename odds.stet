@@ -1,7 +1,13 @@
 // Puts a table in its simplest form. A search's work grows with the number of rows and with the
 // length of their weights, so this keeps it from depending on how the odds were written.
 
-import ./option { Outcome }
+import ./option { Outcome, is_descending }
+
+part proofs/odds
+
+pub spec fn is_distribution(table: [Outcome]) -> Bool {
+  table.all(row => row.weight >= 0) and table.any(row => row.weight > 0)
+}
 
 // Whether two tables give each value the same chance.
 pub spec fn have_same_odds(a: [Outcome], b: [Outcome]) -> Bool {
@@ -20,14 +26,38 @@ data MergedRow { value: Int, weight: i128 }
 // Returns the table with the same odds that has the least weights and the fewest rows, with the
 // highest value first.
 internal fn simplest_form(table: [Outcome]) -> List<Outcome> {
+  proved require is_distribution(table)
+  claim have_same_odds(result, table)
+  claim result.size > 0 and is_descending(result) and every row in result { row.weight > 0 }
+
   var possible = table.filter(row => row.weight > 0)
   possible.sort_with((a, b) => a.value > b.value)
-  split_to_fit(in_lowest_terms(merge_repeats(possible)))
+  proof same_weights(table, possible)
+  merged = merge_repeats(possible)
+  factor = common_factor(merged)
+  reduced = divide_weights(merged, factor)
+  outcomes = split_to_fit(reduced)
+  prove every value: Int {
+    weight_at(outcomes, value) * factor == weight_at(table, value)
+  } by {
+    weights_scale(reduced, factor, merged, value)
+  }
+
+  proof scaling_keeps_odds(outcomes, table, factor)
+  outcomes
 }
 
 fn merge_repeats(sorted: [Outcome]) -> List<MergedRow> {
+  proved require is_descending(sorted) and every row in sorted { row.weight > 0 }
+  claim are_merged(result) and weigh_the_same(result, sorted)
+  claim result.is_empty() == sorted.is_empty()
+
   var merged = List<MergedRow>()
-  for row in sorted {
+  for done, row in sorted {
+    invariant are_merged(merged) and weigh_the_same(merged, sorted[..done])
+    invariant merged.last()?.value == sorted[..done].last()?.value
+    invariant every each in merged { each.weight <= done * (1 << 63) }
+
     if merged.last()?.value == row.value {
       merged[merged.size - 1].weight += row.weight
     } else {
@@ -38,32 +68,90 @@ fn merge_repeats(sorted: [Outcome]) -> List<MergedRow> {
   merged
 }
 
-fn in_lowest_terms(rows: [MergedRow]) -> List<MergedRow> {
-  var factor: i128 = 0
-  for row in rows { factor = gcd(row.weight, factor) }
+fn common_factor(rows: [MergedRow]) -> i128 {
+  proved require rows.size > 0 and are_merged(rows)
+  claim result > 0 and divides_all(result, rows)
+  claim every other: Factor {
+    if divides_all(other.value, rows) { divides(other.value, result) }
+  }
 
-  rows.map(row => MergedRow { value: row.value, weight: row.weight / factor })
+  var factor = rows[0].weight
+  for done, row in rows {
+    invariant factor > 0 and divides_all(factor, rows[..done])
+    invariant every other: Factor {
+      if divides_all(other.value, rows) { divides(other.value, factor) }
+    }
+
+    spec earlier = factor
+    factor = gcd(row.weight, factor)
+    prove every each in rows[..done] { divides(factor, each.weight) } by {
+      factor_of_factor(factor, earlier, each.weight)
+    }
+  }
+
+  factor
 }
 
 // An i128 has no `gcd` of its own, and the one in `big` isn't proved.
 fn gcd(a: i128, b: i128) -> i128 {
-  var kept = a, rest = b
-  while rest > 0 { (kept, rest) = (rest, kept % rest) }
+  proved require a > 0 and b > 0
+  claim result > 0 and divides(result, a) and divides(result, b)
+  claim every factor: Factor { divides(factor.value, result) == factor.is_common(a, b) }
 
+  var kept = a, rest = b
+  while rest > 0 {
+    decreases rest
+    invariant kept > 0 and rest >= 0
+    invariant every factor: Factor { factor.is_common(kept, rest) == factor.is_common(a, b) }
+
+    proof remainder_keeps_factors(kept, rest)
+    (kept, rest) = (rest, kept % rest)
+  }
+
+  proof last_remainder_divides(Factor { value: kept }, a, b)
   kept
+}
+
+fn divide_weights(rows: [MergedRow], factor: i128) -> List<MergedRow> {
+  proved require are_merged(rows) and factor > 0 and divides_all(factor, rows)
+  claim are_merged(result) and is_scaled(result, factor, rows)
+
+  rows.map(row => MergedRow { value: row.value, weight: row.weight / factor })
 }
 
 // A weight that's too large for one row fills as many as it needs.
 fn split_to_fit(rows: [MergedRow]) -> List<Outcome> {
+  proved require are_merged(rows)
+  claim is_packed(result) and weigh_the_same(rows, result)
+
   var outcomes = List<Outcome>()
-  for row in rows {
-    var left = row.weight
-    while left > 0 {
-      weight = Int(min(left, Int.max_value()))
-      outcomes.push(Outcome { value: row.value, weight })
-      left -= weight
-    }
+  for done, row in rows {
+    invariant is_packed(outcomes) and weigh_the_same(rows[..done], outcomes)
+    invariant every each in outcomes { done > 0 and each.value >= rows[done - 1].value }
+
+    row.add_to(edit outcomes)
   }
 
   outcomes
+}
+
+fn MergedRow.add_to(self, edit outcomes: List<Outcome>) {
+  proved require @weight > 0
+    and is_packed(outcomes)
+    and every row in outcomes { row.value > @value }
+  claim is_packed(outcomes) and every row in outcomes { row.value >= @value }
+  claim has_gained(outcomes, old outcomes, @value, @weight)
+
+  var left = @weight
+  while left > 0 {
+    decreases left
+    invariant left >= 0 and has_gained(outcomes, old outcomes, @value, @weight - left)
+    invariant is_packed(outcomes) and every row in outcomes {
+      row.value > @value or (row.value == @value and (left == 0 or row.weight == Int.max_value()))
+    }
+
+    weight = Int(min(left, Int.max_value()))
+    outcomes.push(Outcome { value: @value, weight })
+    left -= weight
+  }
 }

@@ -2,7 +2,10 @@
 
 import big { Integer }
 import ./fraction { Fraction }
-import ./odds { have_same_odds, simplest_form }
+import ./odds {
+  can_happen, have_same_odds, is_distribution, same_odds_same_mean, same_odds_same_values,
+  simplest_form,
+}
 
 part proofs/average, proofs/threshold
 
@@ -77,6 +80,10 @@ pub fn Option.new(cost: Int, table: [Outcome], can_take_unseen: Bool = false) ->
 
   claim if succeeds { have_same_odds(result.outcomes, table) }
   claim if succeeds { is_threshold(result.threshold, cost, table) }
+  claim if succeeds {
+    result.average().numerator().value() * table.sum(row => row.weight)
+      == table.sum(row => row.weight * row.value) * result.average().denominator().value()
+  }
 
   // A refusal gives a true reason.
   claim if fails :negative_cost { cost < 0 }
@@ -91,12 +98,8 @@ pub fn Option.new(cost: Int, table: [Outcome], can_take_unseen: Bool = false) ->
   total_weight = weight_of(outcomes)
   proof weight_is_bounded(outcomes)
   threshold = find_threshold(outcomes, cost)
-  proof same_distribution(
-    table,
-    outcomes,
-    threshold.numerator().value(),
-    threshold.denominator().value(),
-  )
+  proof same_odds_same_mean(outcomes, table, value => value)
+  proof same_odds_same_threshold(threshold, cost, outcomes, table)
   prove every in_hand: Int {
     threshold.is_reached_by(in_hand) == not is_worth_inspecting(cost, outcomes, in_hand)
   } by {
@@ -197,7 +200,7 @@ fn find_threshold(outcomes: [Outcome], cost: Int) -> Fraction {
   Fraction.of(payoff, weight)
 }
 
-spec fn is_descending(outcomes: [Outcome]) -> Bool {
+internal spec fn is_descending(outcomes: [Outcome]) -> Bool {
   every i in 0..outcomes.size {
     every j in 0..i { outcomes[j].value >= outcomes[i].value }
   }

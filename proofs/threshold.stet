@@ -29,12 +29,28 @@ proof fn none_reach(table: [Outcome], numerator: Int, denominator: Int) {
   claim improvement(table, numerator, denominator) == 0
 }
 
-// Dropping the rows that can't happen, and sorting the rest, changes neither sum.
-proof fn same_distribution(table: [Outcome], kept: [Outcome], numerator: Int, denominator: Int) {
-  require every row in table { row.weight >= 0 }
-  require is_permutation(kept, table.filter(row => row.weight > 0))
-  claim kept.sum(row => row.weight) == table.sum(row => row.weight)
-  claim improvement(kept, numerator, denominator) == improvement(table, numerator, denominator)
+proof fn same_odds_same_threshold(
+  threshold: Fraction,
+  cost: Int,
+  kept: [Outcome],
+  table: [Outcome],
+) {
+  require is_distribution(kept) and is_distribution(table) and have_same_odds(kept, table)
+  require is_threshold(threshold, cost, kept)
+  claim is_threshold(threshold, cost, table)
+
+  numerator = threshold.numerator().value()
+  denominator = threshold.denominator().value()
+  same_odds_same_mean(kept, table, value => max(value * denominator - numerator, 0))
+  kept_total = kept.sum(row => row.weight)
+  total = table.sum(row => row.weight)
+  prove kept_total > 0
+  prove improvement(kept, numerator, denominator) * total
+    == improvement(table, numerator, denominator) * kept_total
+  prove improvement(table, numerator, denominator) == cost * total * denominator
+  prove every row in kept { row.weight == 0 or can_happen(table, row.value) } by {
+    same_odds_same_values(kept, table, row.value)
+  }
 }
 
 // The more that's in hand, the less improvement there is to expect. It's strictly less while some
