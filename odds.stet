@@ -3,7 +3,7 @@
 
 import ./option { Outcome, is_descending }
 
-part proofs/odds
+part proofs/odds, proofs/simplest
 
 pub spec fn is_distribution(table: [Outcome]) -> Bool {
   table.all(row => row.weight >= 0) and table.any(row => row.weight > 0)
@@ -20,6 +20,23 @@ pub spec fn weight_at(table: [Outcome], value: Int) -> Int {
   table.sum(row => if row.value == value { row.weight } else { 0 })
 }
 
+pub spec fn is_simplest(table: [Outcome]) -> Bool { is_packed(table) and is_in_lowest_terms(table) }
+
+// Whether the highest value is first, and a value is repeated only after a row that's full.
+spec fn is_packed(table: [Outcome]) -> Bool {
+  every i, row in table {
+    row.weight > 0 and every j in 0..i {
+      table[j].value > row.value
+        or (table[j].value == row.value and table[j].weight == Int.max_value())
+    }
+  }
+}
+
+// Whether the values' weights have no common factor.
+spec fn is_in_lowest_terms(table: [Outcome]) -> Bool {
+  every factor: Factor { factor.value == 1 or not factor.divides_each_weight(table) }
+}
+
 // A value, and the weight of all of its rows, which may be more than an Int can hold.
 data MergedRow { value: Int, weight: i128 }
 
@@ -27,7 +44,7 @@ data MergedRow { value: Int, weight: i128 }
 // highest value first.
 internal fn simplest_form(table: [Outcome]) -> List<Outcome> {
   proved require is_distribution(table)
-  claim have_same_odds(result, table)
+  claim have_same_odds(result, table) and is_simplest(result)
   claim result.size > 0 and is_descending(result) and every row in result { row.weight > 0 }
 
   var possible = table.filter(row => row.weight > 0)
@@ -41,6 +58,12 @@ internal fn simplest_form(table: [Outcome]) -> List<Outcome> {
     weight_at(outcomes, value) * factor == weight_at(table, value)
   } by {
     weights_scale(reduced, factor, merged, value)
+  }
+
+  prove every other: Factor { other.value == 1 or not other.divides_each_weight(outcomes) } by {
+    if other.divides_each_weight(outcomes) {
+      no_factor_is_left(other, outcomes, reduced, factor, merged)
+    }
   }
 
   proof scaling_keeps_odds(outcomes, table, factor)

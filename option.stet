@@ -3,8 +3,8 @@
 import big { Integer }
 import ./fraction { Fraction }
 import ./odds {
-  can_happen, have_same_odds, is_distribution, same_odds_same_mean, same_odds_same_values,
-  simplest_form,
+  can_happen, have_same_odds, is_distribution, is_simplest, one_simplest_form, same_odds_pass_on,
+  same_odds_same_mean, same_odds_same_values, simplest_form,
 }
 
 part proofs/average, proofs/threshold
@@ -39,6 +39,7 @@ pub type Option {
 }
   claim @cost >= 0 and @outcomes.size > 0 and is_descending(@outcomes)
   claim every outcome in @outcomes { outcome.weight > 0 }
+  claim is_simplest(@outcomes)
   claim @total_weight.value() == @outcomes.sum(row => row.weight)
   claim 0 < @total_weight.value() < 1 << 120
   claim is_threshold(@threshold, @cost, @outcomes)
@@ -107,6 +108,18 @@ pub fn Option.new(cost: Int, table: [Outcome], can_take_unseen: Bool = false) ->
   }
 
   Option { cost, outcomes, total_weight, threshold, can_take_unseen }
+}
+
+// A search sees only an option's own rows, so it can't tell how their odds were written.
+pub proof fn same_odds_same_rows(a: Option, a_table: [Outcome], b: Option, b_table: [Outcome]) {
+  require is_distribution(a_table) and have_same_odds(a.outcomes, a_table)
+  require is_distribution(b_table) and have_same_odds(b.outcomes, b_table)
+  require have_same_odds(a_table, b_table)
+  claim a.outcomes == b.outcomes and a.total_weight.value() == b.total_weight.value()
+
+  same_odds_pass_on(a.outcomes, a_table, b_table)
+  same_odds_pass_on(a.outcomes, b_table, b.outcomes)
+  one_simplest_form(a.outcomes, b.outcomes)
 }
 
 // Returns the table's average, which is what it's worth to take the option unseen.

@@ -9,16 +9,6 @@ spec fn are_merged(rows: [MergedRow]) -> Bool {
   }
 }
 
-// Whether the highest value is first, and a value is repeated only after a row that's full.
-pub spec fn is_packed(table: [Outcome]) -> Bool {
-  every i, row in table {
-    row.weight > 0 and every j in 0..i {
-      table[j].value > row.value
-        or (table[j].value == row.value and table[j].weight == Int.max_value())
-    }
-  }
-}
-
 spec fn merged_weight_at(rows: [MergedRow], value: Int) -> Int {
   rows.sum(row => if row.value == value { row.weight } else { 0 })
 }
@@ -39,7 +29,7 @@ spec fn is_scaled(rows: [MergedRow], factor: Int, scaled: [MergedRow]) -> Bool {
   }
 }
 
-pub spec fn divides(factor: Int, number: Int) -> Bool { factor > 0 and number % factor == 0 }
+spec fn divides(factor: Int, number: Int) -> Bool { factor > 0 and number % factor == 0 }
 
 spec fn divides_all(factor: Int, rows: [MergedRow]) -> Bool {
   every row in rows { divides(factor, row.weight) }
@@ -61,6 +51,10 @@ proof fn factor_of_factor(small: Int, middle: Int, large: Int) {
 spec data Factor { value: Int }
 
 spec fn Factor.is_common(self, a: Int, b: Int) -> Bool { divides(@value, a) and divides(@value, b) }
+
+spec fn Factor.divides_each_weight(self, table: [Outcome]) -> Bool {
+  every value: Int { divides(@value, weight_at(table, value)) }
+}
 
 proof fn remainder_keeps_factors(a: Int, b: Int) {
   require a > 0 and b > 0
