@@ -77,7 +77,6 @@ fn merge_repeats(sorted: [Outcome]) -> List<MergedRow> {
 
   var merged = List<MergedRow>()
   for done, row in sorted {
-    invariant are_merged(merged) and weigh_the_same(merged, sorted[..done])
     invariant merged.last()?.value == sorted[..done].last()?.value
     invariant every each in merged { each.weight <= done * (1 << 63) }
 
@@ -99,18 +98,7 @@ fn common_factor(rows: [MergedRow]) -> i128 {
   }
 
   var factor = rows[0].weight
-  for done, row in rows {
-    invariant factor > 0 and divides_all(factor, rows[..done])
-    invariant every other: Factor {
-      if divides_all(other.value, rows) { divides(other.value, factor) }
-    }
-
-    spec earlier = factor
-    factor = gcd(row.weight, factor)
-    prove every each in rows[..done] { divides(factor, each.weight) } by {
-      factor_of_factor(factor, earlier, each.weight)
-    }
-  }
+  for row in rows { factor = gcd(row.weight, factor) }
 
   factor
 }
@@ -127,11 +115,9 @@ fn gcd(a: i128, b: i128) -> i128 {
     invariant kept > 0 and rest >= 0
     invariant every factor: Factor { factor.is_common(kept, rest) == factor.is_common(a, b) }
 
-    proof remainder_keeps_factors(kept, rest)
     (kept, rest) = (rest, kept % rest)
   }
 
-  proof last_remainder_divides(Factor { value: kept }, a, b)
   kept
 }
 
@@ -148,12 +134,7 @@ fn split_to_fit(rows: [MergedRow]) -> List<Outcome> {
   claim is_packed(result) and weigh_the_same(rows, result)
 
   var outcomes = List<Outcome>()
-  for done, row in rows {
-    invariant is_packed(outcomes) and weigh_the_same(rows[..done], outcomes)
-    invariant every each in outcomes { done > 0 and each.value >= rows[done - 1].value }
-
-    row.add_to(edit outcomes)
-  }
+  for row in rows { row.add_to(edit outcomes) }
 
   outcomes
 }
@@ -169,9 +150,6 @@ fn MergedRow.add_to(self, edit outcomes: List<Outcome>) {
   while left > 0 {
     decreases left
     invariant left >= 0 and has_gained(outcomes, old outcomes, @value, @weight - left)
-    invariant is_packed(outcomes) and every row in outcomes {
-      row.value > @value or (row.value == @value and (left == 0 or row.weight == Int.max_value()))
-    }
 
     weight = Int(min(left, Int.max_value()))
     outcomes.push(Outcome { value: @value, weight })

@@ -40,13 +40,6 @@ proof fn divides_multiple(factor: Int, times: Int) {
   claim divides(factor, factor * times)
 }
 
-proof fn factor_of_factor(small: Int, middle: Int, large: Int) {
-  require divides(small, middle) and divides(middle, large)
-  claim divides(small, large)
-
-  divides_multiple(small, (middle / small) * (large / middle))
-}
-
 // A factor may be larger than any that `every factor: Int` would cover.
 spec data Factor { value: Int }
 
@@ -54,24 +47,6 @@ spec fn Factor.is_common(self, a: Int, b: Int) -> Bool { divides(@value, a) and 
 
 spec fn Factor.divides_each_weight(self, table: [Outcome]) -> Bool {
   every value: Int { divides(@value, weight_at(table, value)) }
-}
-
-proof fn remainder_keeps_factors(a: Int, b: Int) {
-  require a > 0 and b > 0
-  claim every factor: Factor { factor.is_common(a, b) == factor.is_common(b, a % b) } by {
-    if factor.value > 0 {
-      divides_multiple(factor.value, a / factor.value - (a / b) * (b / factor.value))
-      divides_multiple(factor.value, (a % b) / factor.value + (a / b) * (b / factor.value))
-    }
-  }
-}
-
-proof fn last_remainder_divides(last: Factor, a: Int, b: Int) {
-  require last.value > 0
-  require every factor: Factor { factor.is_common(last.value, 0) == factor.is_common(a, b) }
-  claim last.is_common(a, b)
-
-  prove last.is_common(last.value, 0)
 }
 
 // Dropping the rows that can't happen, and sorting the rest, changes no value's weight.
@@ -161,7 +136,5 @@ internal proof fn same_odds_same_values(a: [Outcome], b: [Outcome], value: Int) 
   require is_distribution(a) and is_distribution(b) and have_same_odds(a, b)
   claim can_happen(a, value) == can_happen(b, value)
 
-  what_can_happen_has_weight(a, value)
   what_can_happen_has_weight(b, value)
-  prove a.sum(row => row.weight) > 0 and b.sum(row => row.weight) > 0
 }

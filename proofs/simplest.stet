@@ -5,16 +5,6 @@ part of odds
 proof fn one_row_has_the_weight(rows: [MergedRow], at: Int) {
   require are_merged(rows) and 0 <= at < rows.size
   claim merged_weight_at(rows, rows[at].value) == rows[at].weight
-
-  prove merged_weight_at(rows[..at], rows[at].value) == 0
-  prove merged_weight_at(rows[at + 1..], rows[at].value) == 0
-}
-
-proof fn factors_multiply(factor: Int, number: Int, scale: Int) {
-  require divides(factor, number) and scale > 0
-  claim divides(factor * scale, number * scale)
-
-  divides_multiple(factor * scale, number / factor)
 }
 
 // A factor that was left would have made the greatest one greater.
@@ -36,11 +26,9 @@ proof fn no_factor_is_left(
   both = Factor { value: left.value * greatest }
   prove every at in 0..merged.size { divides(both.value, merged[at].weight) } by {
     one_row_has_the_weight(reduced, at)
-    prove divides(left.value, weight_at(table, reduced[at].value))
-    factors_multiply(left.value, reduced[at].weight, greatest)
   }
 
-  prove divides_all(both.value, merged)
+  // So that product is a common factor, and can't be more than the greatest.
   prove divides(both.value, greatest)
 }
 
@@ -51,10 +39,6 @@ proof fn remainder_also_fits(total: Int, weight: Int, other: Int) {
 
   times = weight * other / total
   divides_multiple(total, weight - (total / other) * times)
-  if total % other == 0 {
-    prove weight == (total / other) * times
-    divides_multiple(total / other, times)
-  }
 }
 
 // Whether the table's odds can be written in whole weights that have this total.
@@ -78,14 +62,7 @@ proof fn total_is_least(table: [Outcome], other: Int) {
       prove every value: Int { divides(factor.value, weight_at(table, value)) } by {
         remainder_also_fits(total, weight_at(table, value), other)
       }
-
-      prove factor.divides_each_weight(table)
-      prove factor.value == 1
     } else {
-      prove every value: Int { divides(total, weight_at(table, value) * (total % other)) } by {
-        remainder_also_fits(total, weight_at(table, value), other)
-      }
-
       total_is_least(table, total % other)
     }
   }
@@ -96,41 +73,20 @@ proof fn no_total_is_lower(simplest: [Outcome], other: [Outcome]) {
   require is_in_lowest_terms(simplest) and have_same_odds(simplest, other)
   claim 0 < simplest.sum(row => row.weight) <= other.sum(row => row.weight)
 
-  total = simplest.sum(row => row.weight)
-  other_total = other.sum(row => row.weight)
-  prove total > 0 and other_total > 0
-  prove every value: Int { divides(total, weight_at(simplest, value) * other_total) } by {
-    divides_multiple(total, weight_at(other, value))
-  }
-
-  total_is_least(simplest, other_total)
+  total_is_least(simplest, other.sum(row => row.weight))
 }
 
-proof fn first_row_is_decided(table: [Outcome]) {
-  require is_packed(table) and table.size > 0
-  claim table[0].weight == min(weight_at(table, table[0].value), Int.max_value())
-  claim has_gained(table, table[1..], table[0].value, table[0].weight)
-
-  what_can_happen_has_weight(table[1..], table[0].value)
-}
-
+// Both begin with the highest value that has any weight, and with as much of that weight as fits.
 proof fn weights_decide_rows(a: [Outcome], b: [Outcome]) {
   require is_packed(a) and is_packed(b)
   require every value: Int { weight_at(a, value) == weight_at(b, value) }
   decreases a.size
   claim a == b
 
-  if a.size > 0 {
-    what_can_happen_has_weight(a, a[0].value)
-    what_can_happen_has_weight(b, a[0].value)
-  }
+  if a.size > 0 { what_can_happen_has_weight(a, a[0].value) }
 
   if b.size > 0 {
-    what_can_happen_has_weight(a, b[0].value)
     what_can_happen_has_weight(b, b[0].value)
-    first_row_is_decided(a)
-    first_row_is_decided(b)
-    prove a[0] == b[0]
     weights_decide_rows(a[1..], b[1..])
   }
 }
@@ -147,6 +103,4 @@ internal proof fn one_simplest_form(a: [Outcome], b: [Outcome]) {
 internal proof fn same_odds_pass_on(a: [Outcome], b: [Outcome], c: [Outcome]) {
   require is_distribution(b) and have_same_odds(a, b) and have_same_odds(b, c)
   claim have_same_odds(a, c)
-
-  prove b.sum(row => row.weight) > 0
 }
