@@ -27,7 +27,7 @@ None.
 - A search is of one kind: all of its offers stay available, or all of them expire.
 - An offer expires when a later one is inspected, and passing one over is free.
 - Walking away needs a fallback. With none, something has to be chosen.
-- Forecasts are exact, at any size.
+- Forecasts are exact at any size, and none is refused for the memory that it would take.
 - Taking a marked option unseen costs nothing, is worth its table's average, and is an ending. Once
   it's inspected, only the recorded value counts. A mark changes neither the threshold nor what may
   be recorded.

@@ -42,6 +42,7 @@ shown below. demo/main.stet has an example of each kind of search, and one with 
 |-|-|
 | `option.threshold` | The least value in hand that makes inspecting the option pointless. |
 | `option.average()` | The exact average of its table. |
+| `option.outcomes`, `option.total_weight` | Its table in the simplest form, as described below, and the sum of those weights. |
 | `search.next_action()` | Returns `:inspect(option)`, `:choose(option)`, `:take_unseen(option)` or `:walk_away`. |
 | `search.record(option, value)` | Records what you found. You needn't have followed the advice, and the value needn't be in the table. It fails if the option is unknown, already inspected or expired. |
 | `search.revise(option, value)` | Replaces a value that you recorded. It fails with a `ReviseError`, which is the first that's true of `:no_such_option(option)`, `:not_inspected(option)` and `:expired(option)`. |
@@ -49,6 +50,18 @@ shown below. demo/main.stet has an example of each kind of search, and one with 
 
 Thresholds, averages, gains and chances are `Fraction`s, which print as `4/5` and have `==`,
 `compare`, `add`, `to_fixed(places)` and `to_float()`.
+
+### Writing a table
+Only the odds matter, so weights can be counts or percentages, and past sales can be one row each. A
+longer table takes longer to make into an option. After that, tables with the same odds give the same
+answers, in the same time and memory.
+
+That's because an option keeps its table in the simplest form, which is what `option.outcomes` gives
+you. It has one row for each value that can happen, with the highest first, and weights that have no
+common factor. So 55 with weight 50, and 100 with weights 30 and 20, read back as 100 and 55 with
+weight 1 each, and a `total_weight` of 2. If a value's weight is still more than the largest Int, it
+takes several rows in a run, and all but the last of them have that largest weight. A refusal counts
+the rows as you gave them.
 
 ### Revising an offer
 If a seller comes back with a new figure, or you mistyped one, revise it. That's free in either kind
@@ -66,6 +79,15 @@ Console.print("{search.next_action()}, {search.forecast().expected_gain}")  // i
 
 Of equal offers, the one that was first recorded wins, and revising doesn't change that order.
 Revising an expired offer is refused, whatever the new value, since a revision never reopens one.
+
+**A record made for the wrong option can't be withdrawn.** In an expiring search, it also makes every
+earlier option expire. To go back, keep a copy of the search from before it:
+
+```stet
+before = copy search
+search.record(0, 55)
+search = before
+```
 
 ### Taking an option unseen
 Mark an option with `can_take_unseen: true` if you could take it without inspecting it. That costs
@@ -86,18 +108,22 @@ Console.print("{forecast.expected_gain}, {forecast.chance_of_taking_unseen(0)}")
 with `TooManyOptions`. The best option to inspect may no longer have the highest threshold, so while
 a marked average beats what's in hand, each call of `next_action` or `forecast` goes through every
 subset of the options that are left. Its time doubles with each of them, and grows in proportion to
-the number of rows. An expiring search has no such limit or cost.
+the number of different values. **12 marked options of 5,000 different values each take over a minute
+for one piece of advice.** An expiring search has no such limit or cost.
 
 | 12 marked options, with | One forecast | That, and following the advice to the end |
 |-|-|-|
-| 20 rows each, and weights up to 100 | 0.4 s | 1 s and 6 MB |
-| 20 rows each, and 19-digit weights | 1 s | 2 s and 9 MB |
-| 500 rows each, and weights up to 100 | 8 s | 20 s and 60 MB |
+| 20 values each, and weights up to 100 | 0.4 s | 1 s and 6 MB |
+| 20 values each, and 19-digit weights | 1 s | 2 s and 9 MB |
+| 500 values each, and weights up to 100 | 8 s | 20 s and 60 MB |
 
 ### Large searches
-There's no other limit on size, but each option makes the exact numbers longer, by the digits of its
-total weight. So a forecast's time and memory grow with the square of the number of options, as does
-the time to make an expiring search. These are for the hardest tables that we tried, of 20 rows each:
+There's no other limit on size. **Forecasts stay exact, and nothing refuses one that's too large for
+memory.** 40,000 options with odds of 1 in 1,000 take about 2 GB.
+
+Each option makes the exact numbers longer, by the digits of its `total_weight`. So a forecast's time
+and memory grow with the square of the number of options, as does the time to make an expiring search.
+These are for the hardest tables that we tried, of 20 values each:
 
 | Job | 1,000 options | 10,000 options |
 |-|-|-|
@@ -123,6 +149,8 @@ option unseen or walking away.
 **Both kinds of search**
 - At an option's threshold, what you can expect to gain by inspecting it equals its cost. Inspecting
   it beats keeping what's in hand exactly when that's below the threshold.
+- An option's rows give each value the chance that your table did, and are in the simplest form. Two
+  tables with the same odds give the very same rows and total weight.
 - No option is inspected twice: it's never advised again, and a second record is refused.
 - Making an option, asking for advice, and recording or revising a value never panic.
 - When an option, a search, a record or a revision is refused, the reason that's given is true.
@@ -180,6 +208,8 @@ The proofs rely on these checks, each of which would panic rather than give a wr
 - Whether a lasting search inspects, and which option, while you could take one unseen for more than
   what's in hand.
 - That making a search, forecasting and working with fractions don't panic.
+- That large weights and repeated rows add nothing to a search's time or to the length of its numbers
+  (test/same_odds.stet). No time or memory is proved.
 - That a reduced fraction is in lowest terms, printing one, and converting it to a float.
 - That a sum has the least common denominator, and a forecast's is at most the product of the tables'
   total weights.

@@ -68,3 +68,7 @@ The two above are still open, and here are two more.
    advice is to choose 2, for a gain of 5. The right record gives "inspect 1", for 125/2. That follows
    the rules, and the ticket only asks to mend a mistyped value. But a caller who kept no copy has to
    make the search again and repeat every record. Should there be a way to withdraw a record?
+
+## What the owner decided
+All four points are settled. Revising an expired offer is now refused (1), and how a table's odds are
+written no longer affects a search's cost (part of 2 and 3). The rest stays, and README.md says so.
