@@ -1,4 +1,4 @@
-import ./helpers { marked, option_of, summary, unmarked }
+import ./tests/helpers { marked, option_of, summary, unmarked }
 
 fn die(cost: Int) -> Option {
   option_of(cost, [(1, 1), (2, 1), (3, 1), (4, 1), (5, 1), (6, 1)])

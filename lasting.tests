@@ -1,6 +1,6 @@
 import sim
 import tasks
-import ./helpers { marked, option_of, summary, unmarked }
+import ./tests/helpers { marked, option_of, summary, unmarked }
 
 // Weitzman's own example, without its discounting. The thresholds are 70 and 140.
 fn two_projects(fallback: Int?) -> LastingSearch {

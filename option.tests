@@ -1,8 +1,6 @@
-fn table_of(rows: [(Int, Int)]) -> List<Outcome> {
-  rows.map(((value, weight)) => Outcome { value, weight })
-}
+import ./tests/helpers { option_of }
 
-fn threshold(cost: Int, rows: [(Int, Int)]) -> Text { "{Option(cost, table_of(rows)).threshold}" }
+fn threshold(cost: Int, rows: [(Int, Int)]) -> Text { "{option_of(cost, rows).threshold}" }
 
 test "a threshold is where the expected improvement equals the cost" {
   expect threshold(15, [(100, 1), (55, 1)]) == "70"
@@ -47,17 +45,17 @@ test "inspecting is pointless from the threshold up" (cost: u8, rows: List<(i8, 
 
 test "every option has an exact average, and a mark doesn't change its threshold" {
   can_take_unseen = each(false, true)
-  option = Option(15, table_of([(100, 1), (55, 1), (999, 0)]), can_take_unseen)
+  option = option_of(15, [(100, 1), (55, 1), (999, 0)], can_take_unseen)
   expect option.can_take_unseen == can_take_unseen
   expect "{option.threshold} and {option.average()}" == "70 and 155/2"
 }
 
 test "an option is unmarked unless its caller marks it" {
-  expect not Option(1, table_of([(5, 1)])).can_take_unseen
+  expect not option_of(1, [(5, 1)]).can_take_unseen
 }
 
 test "an average is weighted, and doesn't overflow" {
   most = Int.max_value()
-  expect Option(0, table_of([(240, 1), (0, 4)])).average() == Fraction(48)
-  expect Option(0, table_of([(most, most), (Int.min_value(), most)])).average() == Fraction(-1, 2)
+  expect option_of(0, [(240, 1), (0, 4)]).average() == Fraction(48)
+  expect option_of(0, [(most, most), (Int.min_value(), most)]).average() == Fraction(-1, 2)
 }

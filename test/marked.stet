@@ -2,7 +2,8 @@
 // built package.
 
 import random
-import stoplooking { ExpiringSearch, Forecast, Fraction, LastingSearch, Option, Outcome }
+import stoplooking { ExpiringSearch, Forecast, LastingSearch, Option, Outcome }
+import /tests/figures { average_figures, figures_of }
 
 // Cheap inspections and distinct values are the slowest to plan for, as no move can be left out.
 fn marked_options(count: Size, rows: Size, max_cost: Int) -> List<Option> {
@@ -14,15 +15,6 @@ fn marked_options(count: Size, rows: Size, max_cost: Int) -> List<Option> {
 
     Option(1 + rng.below(max_cost), table, can_take_unseen: true)
   })
-}
-
-fn figures(forecast: Forecast) -> List<Fraction> {
-  var all: List<Fraction> = [forecast.expected_gain, forecast.chance_of_walking_away()]
-  for at in 0..forecast.option_count() {
-    all.extend([forecast.chance_of(at), forecast.chance_of_taking_unseen(at)])
-  }
-
-  all
 }
 
 // Every offer is below the fallback, so the search goes on as long as it can.
@@ -43,19 +35,15 @@ fn check_first_step(options: [Option]) {
   search = LastingSearch(options, none)
   :inspect(at) = search.next_action() else panic("it should begin by inspecting")
 
-  expected = figures(search.forecast())
-  var averages = List.filled(expected.size, Fraction(0))
-  for row in options[at].outcomes {
+  next_forecasts = options[at].outcomes.map(row => {
     var after = copy search
     after.record(at, row.value)
-    for index, figure in figures(after.forecast()) {
-      weighted = figure.numerator().mul_int(row.weight)
-      part = Fraction.of(weighted, figure.denominator().mul(options[at].total_weight))
-      averages[index] = averages[index].add(part)
-    }
-  }
+    after.forecast()
+  })
 
-  if averages != expected { panic("the forecast isn't the average of the next ones") }
+  if figures_of(search.forecast()) != average_figures(options[at], next_forecasts) {
+    panic("the forecast isn't the average of the next ones")
+  }
 }
 
 fn unmarked(options: [Option]) -> List<Option> {

@@ -38,3 +38,9 @@ pub fn Search.found(self) -> [Int?] {
     :expiring(search) => search.found
   }
 }
+
+// Returns the search with one more value recorded.
+pub fn Search.after(take self, option: Int, value: Int) -> Search {
+  @record(option, value)
+  self
+}

@@ -2,14 +2,10 @@
 
 import big { Integer }
 import random
-import stoplooking { ExpiringSearch, Fraction, LastingSearch, Option, Outcome }
+import stoplooking { ExpiringSearch, Fraction, LastingSearch, Option }
+import ./helpers { option_of }
 
 const most = Int.max_value()
-
-// Each row is a value and its weight.
-fn option_of(cost: Int, rows: [(Int, Int)]) -> Option {
-  Option(cost, rows.map(((value, weight)) => Outcome { value, weight }))
-}
 
 fn gain_alone(option: Option) -> Text {
   gain = LastingSearch([option], 0).forecast().expected_gain

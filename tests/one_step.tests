@@ -4,34 +4,12 @@
 
 import big { Integer }
 import random
-import stoplooking { ExpiringSearch, Forecast, Fraction, LastingSearch, Option, Outcome }
+import stoplooking { ExpiringSearch, Fraction, LastingSearch, Option, Outcome }
 import ./either { Search }
+import ./figures { average_figures, figures_of }
 
-// The gain, then the chance of walking away, each option's chance, and the unseen part of each.
-fn figures(forecast: Forecast) -> List<Fraction> {
-  count = forecast.option_count()
-  chances = List<Fraction>.filled_by(count, at => forecast.chance_of(at))
-  unseen = List<Fraction>.filled_by(count, at => forecast.chance_of_taking_unseen(at))
-  [forecast.expected_gain, forecast.chance_of_walking_away()] + chances + unseen
-}
-
-// The average of the figures that inspecting an option leads to.
 fn figures_after(search: Search, at: Size, option: Option) -> List<Fraction> {
-  var averages = List.filled(figures(search.forecast()).size, Fraction(0))
-  for row in option.outcomes {
-    var after = copy search
-    after.record(at, row.value)
-    for index, figure in figures(after.forecast()) {
-      averages[index] = averages[index].add(
-        Fraction.of(
-          figure.numerator().mul_int(row.weight),
-          figure.denominator().mul(option.total_weight),
-        )
-      )
-    }
-  }
-
-  averages
+  average_figures(option, option.outcomes.map(row => search.after(at, row.value).forecast()))
 }
 
 // What the test itself knows of a search.
@@ -82,7 +60,7 @@ fn check_step(search: Search, seen: Seen) {
     :take_unseen(at) => seen.figures_of_taking_unseen(at)
   }
 
-  expect figures(forecast) == expected
+  expect figures_of(forecast) == expected
 
   var other_gains = List<Fraction>()
   for at in seen.still_to_inspect() {
@@ -127,7 +105,12 @@ fn random_value(bits: Int, edit rng: random.Rng) -> Int {
   if rng.below(2) == 0 { amount } else { -amount - 1 }
 }
 
-fn random_option(value_bits: Int, weight_bits: Int, edit rng: random.Rng) -> Option {
+fn random_option(
+  value_bits: Int,
+  weight_bits: Int,
+  may_mark: Bool,
+  edit rng: random.Rng,
+) -> Option {
   var table = List.filled_by(rng.below(7), _ => {
     Outcome {
       value: random_value(value_bits, edit rng),
@@ -136,48 +119,26 @@ fn random_option(value_bits: Int, weight_bits: Int, edit rng: random.Rng) -> Opt
   })
 
   table.push(Outcome { value: random_value(value_bits, edit rng), weight: 1 })
-  Option(random_amount(value_bits, edit rng) >> rng.below(6), table)
+  cost = random_amount(value_bits, edit rng) >> rng.below(6)
+  Option(cost, table, can_take_unseen: may_mark and rng.below(4) > 0)
 }
 
 test "each forecast is the average of the next, and no other step gains more" {
   set_time_limit(120s)
+  has_marks = each(false, true)
   value_bits = each(4, 32, 63)
   weight_bits = each(2, 63)
-  var rng = random.new(value_bits * weight_bits)
+  var rng = random.new(if has_marks { value_bits + weight_bits } else { value_bits * weight_bits })
   for count in 1..=12 {
-    options = List.filled_by(count, _ => random_option(value_bits, weight_bits, edit rng))
+    options =
+      List.filled_by(count, _ => random_option(value_bits, weight_bits, has_marks, edit rng))
+
+    // With marks, each lasting option doubles the work, so the rest are left to test/marked.stet.
+    lasting_options = copy options.first_items(if has_marks { 7 } else { count })
     for fallback in [none, some(random_value(value_bits, edit rng))] {
       check_walk(
-        :lasting(LastingSearch(options, fallback)),
-        Seen { options, fallback, do_offers_expire: false },
-        edit rng,
-      )
-      check_walk(
-        :expiring(ExpiringSearch(options, fallback)),
-        Seen { options, fallback, do_offers_expire: true },
-        edit rng,
-      )
-    }
-  }
-}
-
-test "the same goes for searches in which most options are marked" {
-  set_time_limit(120s)
-  value_bits = each(4, 32, 63)
-  weight_bits = each(2, 63)
-  var rng = random.new(value_bits + weight_bits)
-  for count in 1..=12 {
-    options = List.filled_by(count, _ => {
-      plain = random_option(value_bits, weight_bits, edit rng)
-      Option(plain.cost, plain.outcomes, can_take_unseen: rng.below(4) > 0)
-    })
-
-    // Each lasting option doubles the work, so the rest are left to test/marked.stet.
-    few = copy options.first_items(7)
-    for fallback in [none, some(random_value(value_bits, edit rng))] {
-      check_walk(
-        :lasting(LastingSearch(few, fallback)),
-        Seen { options: few, fallback, do_offers_expire: false },
+        :lasting(LastingSearch(lasting_options, fallback)),
+        Seen { options: lasting_options, fallback, do_offers_expire: false },
         edit rng,
       )
       check_walk(

@@ -1,18 +1,19 @@
-import ./forecast { Forecast }
-import ./option { Option, Outcome }
+// Short ways for a test to write an option, and to read a forecast.
+
+import stoplooking { Forecast, Option, Outcome }
 
 // Each row is a value and its weight.
-pub fn option_of(cost: Int, rows: [(Int, Int)]) -> Option {
-  Option(cost, rows.map(((value, weight)) => Outcome { value, weight }))
+pub fn option_of(cost: Int, rows: [(Int, Int)], can_take_unseen: Bool = false) -> Option {
+  Option(cost, rows.map(((value, weight)) => Outcome { value, weight }), can_take_unseen)
 }
 
 // In these two, each value has a weight of 1.
 pub fn marked(cost: Int, values: [Int]) -> Option {
-  Option(cost, values.map(value => Outcome { value, weight: 1 }), can_take_unseen: true)
+  option_of(cost, values.map(value => (value, 1)), can_take_unseen: true)
 }
 
 pub fn unmarked(cost: Int, values: [Int]) -> Option {
-  Option(cost, values.map(value => Outcome { value, weight: 1 }))
+  option_of(cost, values.map(value => (value, 1)))
 }
 
 // An option's chance of being taken unseen is left out if it's 0.
