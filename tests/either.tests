@@ -1,8 +1,32 @@
-// Lets a test treat the two kinds of search alike.
+// Lets a test treat the two kinds of search alike, and has the cases in which they agree.
 
-import stoplooking { Action, ExpiringSearch, Forecast, LastingSearch }
+import stoplooking { Action, ExpiringSearch, Forecast, LastingSearch, NothingToChoose, Option }
+import ./helpers { marked, summary, unmarked }
 
 pub type Search = lasting(LastingSearch) | expiring(ExpiringSearch)
+
+pub fn lasting(options: [Option], fallback: Int?) -> Search {
+  :lasting(LastingSearch(options, fallback))
+}
+
+pub fn expiring(options: [Option], fallback: Int?) -> Search {
+  :expiring(ExpiringSearch(options, fallback))
+}
+
+// The test that calls this runs once with each kind.
+pub fn either_kind(options: [Option], fallback: Int?) -> Search {
+  if each(false, true) { expiring(options, fallback) } else { lasting(options, fallback) }
+}
+
+pub fn Search.as_lasting(self) -> read LastingSearch {
+  :lasting(search) = self else panic("this isn't a lasting search")
+  search
+}
+
+pub fn Search.as_expiring(self) -> read ExpiringSearch {
+  :expiring(search) = self else panic("this isn't an expiring search")
+  search
+}
 
 pub fn Search.next_action(self) -> Action {
   match self {
@@ -43,4 +67,49 @@ pub fn Search.found(self) -> [Int?] {
 pub fn Search.after(take self, option: Int, value: Int) -> Search {
   @record(option, value)
   self
+}
+
+pub fn Search.advice(self) -> Text { "{@next_action()} for {@forecast().expected_gain}" }
+
+test "a search with no options needs a fallback" {
+  expect either_kind([], 5).next_action() == :walk_away
+  expect either_kind([], none) fails NothingToChoose {}
+}
+
+test "a marked option is taken unseen, until it has been inspected" {
+  search = either_kind([marked(15, [100, 55])], 0)
+  expect search.next_action() == :take_unseen(0)
+  expect summary(search.forecast()) == "gain 155/2, chances 1 (1 unseen), walk away 0"
+  expect search.after(0, 55).next_action() == :choose(0)
+  expect summary(search.after(0, 55).forecast()) == "gain 40, chances 1, walk away 0"
+  expect either_kind([unmarked(15, [100, 55])], 0).advice() == "inspect(0) for 125/2"
+}
+
+test "taking an option unseen wins a tie with inspecting it" {
+  expect either_kind([marked(10, [0, 100])], 20).advice() == "take_unseen(0) for 50"
+
+  cheaper = either_kind([marked(9, [0, 100])], 20)
+  expect cheaper.next_action() == :inspect(0)
+  expect summary(cheaper.forecast()) == "gain 51, chances 1/2, walk away 1/2"
+}
+
+test "a revised offer has to reach the fallback" {
+  var search = either_kind([unmarked(5, [0, 100])], 20).after(0, 100)
+  search.revise(0, 19)
+  expect search.next_action() == :walk_away
+  expect summary(search.forecast()) == "gain 15, chances 0, walk away 1"
+  search.revise(0, 20)
+  expect search.next_action() == :choose(0)
+  expect summary(search.forecast()) == "gain 15, chances 1, walk away 0"
+}
+
+test "only a recorded offer can be revised, and no other value changes" {
+  var search = either_kind(List.filled(2, unmarked(5, [0, 100])), 0).after(0, 100)
+  expect search.revise(1, 200) fails :not_inspected(1)
+  expect search.revise(2, 200) fails :no_such_option(2)
+  expect search.revise(-1, 200) fails :no_such_option(-1)
+  expect search.advice() == "choose(0) for 95"
+  search.revise(0, 95)
+  expect search.found() == [some(95), none] and search.advice() == "choose(0) for 90"
+  expect search.record(0, 100) fails :already_inspected(0)
 }

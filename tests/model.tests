@@ -2,8 +2,8 @@
 // thresholds only to break ties, and its arithmetic is in plain Ints.
 
 import random
-import stoplooking { Action, ExpiringSearch, Fraction, LastingSearch, Option, Outcome }
-import ./either { Search }
+import stoplooking { Action, Fraction, Option, Outcome }
+import ./either { Search, expiring, lasting }
 
 // The numbers are small so that ties are common.
 type Value = Int where -4 <= it <= 8
@@ -261,7 +261,7 @@ fn expect_forecast_comes_true(case: Case, search: Search, history: History) {
 }
 
 fn check_lasting(case: Case, changes: [Change] = []) {
-  var search = Search.lasting(LastingSearch(case.options(), case.fallback))
+  var search = lasting(case.options(), case.fallback)
   history = begin(case, changes, edit search)
   expect_forecast_comes_true(case, search, history)
   expect search.next_action() == lasting_advice(case, history)
@@ -272,7 +272,7 @@ fn check_lasting(case: Case, changes: [Change] = []) {
 }
 
 fn check_expiring(case: Case, changes: [Change] = []) {
-  var search = Search.expiring(ExpiringSearch(case.options(), case.fallback))
+  var search = expiring(case.options(), case.fallback)
   history = begin(case, changes, edit search)
   expect_forecast_comes_true(case, search, history)
   expect search.next_action() == expiring_advice(case, history)

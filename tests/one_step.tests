@@ -4,8 +4,8 @@
 
 import big { Integer }
 import random
-import stoplooking { ExpiringSearch, Fraction, LastingSearch, Option, Outcome }
-import ./either { Search }
+import stoplooking { Fraction, Option, Outcome }
+import ./either { Search, expiring, lasting }
 import ./figures { average_figures, figures_of }
 
 fn figures_after(search: Search, at: Size, option: Option) -> List<Fraction> {
@@ -77,7 +77,13 @@ fn check_step(search: Search, seen: Seen) {
 }
 
 // Goes on until nothing is left to inspect. It mostly follows the advice and the tables.
-fn check_walk(take search: Search, take seen: Seen, edit rng: random.Rng) {
+fn check_walk(take seen: Seen, edit rng: random.Rng) {
+  var search = if seen.do_offers_expire {
+    expiring(seen.options, seen.fallback)
+  } else {
+    lasting(seen.options, seen.fallback)
+  }
+
   loop {
     check_step(search, seen)
     var at = rng.choice(seen.still_to_inspect()) else return
@@ -136,16 +142,8 @@ test "each forecast is the average of the next, and no other step gains more" {
     // With marks, each lasting option doubles the work, so the rest are left to test/marked.stet.
     lasting_options = copy options.first_items(if has_marks { 7 } else { count })
     for fallback in [none, some(random_value(value_bits, edit rng))] {
-      check_walk(
-        :lasting(LastingSearch(lasting_options, fallback)),
-        Seen { options: lasting_options, fallback, do_offers_expire: false },
-        edit rng,
-      )
-      check_walk(
-        :expiring(ExpiringSearch(options, fallback)),
-        Seen { options, fallback, do_offers_expire: true },
-        edit rng,
-      )
+      check_walk(Seen { options: lasting_options, fallback, do_offers_expire: false }, edit rng)
+      check_walk(Seen { options, fallback, do_offers_expire: true }, edit rng)
     }
   }
 }
