@@ -170,3 +170,27 @@ test "an offer can be revised until it expires, and the other reasons for refusi
   search.revise(2, 45)
   expect search.advice() == "choose(2) for 35"
 }
+
+test "a copy from before a record is untouched by it" {
+  var search = expiring(List.filled(3, unmarked(5, [0, 100])), 0)
+  before = copy search
+  search.record(2, -1)
+  expect search.as_expiring().has_expired(0) and search.as_expiring().has_expired(1)
+  expect search.advice() == "walk_away for -5"
+
+  for at in 0..3 { expect not before.as_expiring().has_expired(at) }
+  expect before.advice() == "inspect(0) for 315/4"
+  expect before.after(0, -1).advice() == "inspect(1) for 125/2"
+}
+
+test "a step accepts an offer that's as good as going on, or any if there's nothing to go on to" {
+  plan = ExpiringSearch(List.filled(2, unmarked(5, [0, 100])), none).plan
+  expect plan[0].accepts(45) and not plan[0].accepts(44)
+  expect plan[1].accepts(Int.min_value())
+}
+
+test "a second record is refused as already inspected, though the option has also expired" {
+  var search = expiring(List.filled(2, unmarked(5, [0, 100])), none).after(0, 10).after(1, 20)
+  expect search.as_expiring().has_expired(0)
+  expect search.record(0, 30) fails :already_inspected(0)
+}

@@ -1,3 +1,6 @@
+import sim
+import tasks
+
 type Small = Int where -1000 <= it <= 1000
 type Positive = Int where 1 <= it <= 1000
 
@@ -42,3 +45,24 @@ test "decimals are rounded to the nearest, and a half away from zero" {
 }
 
 expect Fraction(1, 3).to_float() == 1.0 / 3.0
+
+fn parts_of(fraction: Fraction) -> Text { "{fraction.numerator()} and {fraction.denominator()}" }
+
+test "a reduced fraction has its sign in its numerator, and a reduced zero is 0 over 1" {
+  expect parts_of(Fraction(-14, 4).reduced()) == "-7 and 2"
+  expect parts_of(Fraction(0, 5).reduced()) == "0 and 1"
+}
+
+test "a fraction converts to a float if its value fits, however long its parts are" {
+  huge = Integer.from_int(10).pow(400)
+  expect Fraction.of(huge, Integer.from_int(1)).to_float() is none
+  expect Fraction.of(huge, huge.mul_int(4)).to_float() == 0.25
+}
+
+test "making a fraction whose denominator isn't positive panics" {
+  sim.allow_panics(2)
+  denominator = each(0, -1)
+  one = Integer.from_int(1)
+  expect tasks.isolated(() => Fraction(1, denominator)) fails _
+  expect tasks.isolated(() => Fraction.of(one, Integer.from_int(denominator))) fails _
+}

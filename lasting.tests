@@ -205,3 +205,10 @@ test "an offer can still be revised after a later one is recorded" {
   search.revise(0, 1000)
   expect search.advice() == "choose(0) for 990"
 }
+
+test "more inspections can be recorded after the advice to walk away" {
+  search = two_projects(140)
+  expect search.next_action() == :walk_away
+  expect search.after(0, 100).advice() == "walk_away for 125"
+  expect search.after(0, 100).after(1, 240).advice() == "choose(1) for 205"
+}

@@ -1,7 +1,9 @@
-// Lets a test treat the two kinds of search alike, and has the cases in which they agree.
+// Lets a test treat the two kinds of search alike, and has the cases that cover both.
 
-import stoplooking { Action, ExpiringSearch, Forecast, LastingSearch, NothingToChoose, Option }
-import ./helpers { marked, summary, unmarked }
+import stoplooking {
+  Action, ExpiringSearch, Forecast, Fraction, LastingSearch, NothingToChoose, Option,
+}
+import ./helpers { marked, option_of, summary, unmarked }
 
 pub type Search = lasting(LastingSearch) | expiring(ExpiringSearch)
 
@@ -76,6 +78,12 @@ test "a search with no options needs a fallback" {
   expect either_kind([], none) fails NothingToChoose {}
 }
 
+test "with no options, walking away is certain" {
+  forecast = either_kind([], 5).forecast()
+  expect forecast.option_count() == 0 and forecast.expected_gain == Fraction(5)
+  expect forecast.chance_of_walking_away() == Fraction(1)
+}
+
 test "a marked option is taken unseen, until it has been inspected" {
   search = either_kind([marked(15, [100, 55])], 0)
   expect search.next_action() == :take_unseen(0)
@@ -112,4 +120,23 @@ test "only a recorded offer can be revised, and no other value changes" {
   search.revise(0, 95)
   expect search.found() == [some(95), none] and search.advice() == "choose(0) for 90"
   expect search.record(0, 100) fails :already_inspected(0)
+}
+
+test "a marked price is kept in reserve if it lasts, and taken at once if it would expire" {
+  prices = [marked(40, [-2000, -2200]), option_of(60, [(-1500, 1), (-2600, 3)])]
+  search = lasting(prices, none)
+  expect search.next_action() == :inspect(1)
+  expect summary(search.forecast()) == "gain -2010, chances 3/4 (3/4 unseen) 1/4, walk away 0"
+  expect search.after(1, -2101).advice() == "inspect(0) for -4301/2"
+  expect expiring(prices, none).advice() == "take_unseen(0) for -2100"
+}
+
+test "a forecast with a mark is exact when a value's weight is more than the largest Int" {
+  most = Int.max_value()
+  search = either_kind([option_of(0, [(1, most), (1, most), (0, 1)]), marked(1, [0, 1])], 0)
+  expect search.advice() == "inspect(0) for 36893488147419103229/36893488147419103230"
+
+  forecast = search.forecast()
+  expect "{forecast.chance_of(1)}" == "1/18446744073709551615"
+  expect forecast.chance_of_taking_unseen(1) == forecast.chance_of(1)
 }
