@@ -1,7 +1,8 @@
 // What it means to work backward through options whose offers expire. These definitions are only
 // for claims. They go through every row of a table, and share no code with the search.
 
-import ./option { Option, Outcome }
+import ./option { Option }
+import ./table { Outcome }
 
 part proofs/backward
 

@@ -12,10 +12,11 @@ import ./forecast {
   undecided_after, unit_of, unseen_after,
 }
 import ./fraction { Fraction }
-import ./option { Option, Outcome }
+import ./option { Option }
 import ./search {
   Action, NothingToChoose, Offer, RecordError, ReviseError, check_inspected, check_uninspected,
 }
+import ./table { Outcome }
 
 part proofs/endings, proofs/plan
 

@@ -2,8 +2,9 @@
 
 import big { Integer }
 import ./fraction { Fraction, divide_exactly }
-import ./option { Option, Outcome, weight_of }
+import ./option { Option }
 import ./search { Offer }
+import ./table { Outcome, weight_of }
 
 part proofs/tally
 

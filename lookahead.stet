@@ -8,7 +8,8 @@
 
 import big { Integer }
 import ./fraction { Fraction }
-import ./option { Option, Outcome, reached_average_is_lower, times_weight, weight_of }
+import ./option { Option, reached_average_is_lower }
+import ./table { Outcome, times_weight, weight_of }
 
 part proofs/lookahead
 

@@ -2,15 +2,13 @@
 
 import big { Integer }
 import ./fraction { Fraction }
-import ./odds {
-  can_happen, have_same_odds, is_distribution, is_simplest, one_simplest_form, same_odds_pass_on,
-  same_odds_same_mean, same_odds_same_values, simplest_form,
+import ./table {
+  Outcome, can_happen, have_same_odds, is_descending, is_distribution, is_simplest,
+  one_simplest_form, same_odds_pass_on, same_odds_same_mean, same_odds_same_values, simplest_form,
+  weight_is_bounded, weight_of,
 }
 
 part proofs/average, proofs/threshold
-
-// One row of an option's table. Its chance is its weight divided by the table's total weight.
-pub data Outcome { value: Int, weight: Int }
 
 // A row is a position in the table that was given, from 0.
 pub type OptionError = negative_cost | negative_weight(Size) | no_possible_value
@@ -157,28 +155,6 @@ internal fn Option.top_outcomes(self, is_high_enough: fn(Int) -> Bool) -> [Outco
   @outcomes[..@outcomes.partition_point(outcome => is_high_enough(outcome.value))]
 }
 
-internal fn weight_of(outcomes: [Outcome]) -> Integer {
-  claim result.value() == outcomes.sum(row => row.weight)
-
-  var total = Integer.from_int(0)
-  for outcome in outcomes { total = total.add_int(outcome.weight) }
-
-  total
-}
-
-// Multiplies a number by a sum of one table's weights. Advice uses this in place of `Integer.mul`,
-// which is recursive, and so can't be proved never to panic.
-internal fn times_weight(number: Integer, weight: Integer) -> Integer {
-  proved require 0 <= weight.value() < 1 << 120
-  claim result.value() == number.value() * weight.value()
-
-  if weight.to_int() is some(small) { return number.mul_int(small) }
-
-  wide = weight.to_i128() else panic("a table's weights add up to less than 2^120")
-  high = number.mul_int(Int(wide / (1 << 62)))
-  high.mul_int(1 << 62).add(number.mul_int(Int(wide % (1 << 62))))
-}
-
 // At the threshold, the outcomes above it beat it by just enough to cover the cost. So it's their
 // weighted mean, less the cost spread over their weight. Outcomes join that mean from the highest
 // down, for as long as they reach it.
@@ -213,11 +189,3 @@ fn find_threshold(outcomes: [Outcome], cost: Int) -> Fraction {
   proof fits_three_limbs(weight)
   Fraction.of(payoff, weight)
 }
-
-internal spec fn is_descending(outcomes: [Outcome]) -> Bool {
-  every i in 0..outcomes.size {
-    every j in 0..i { outcomes[j].value >= outcomes[i].value }
-  }
-}
-
-internal fn Outcome.weighted_value(self) -> Integer { Integer.from_int(@value).mul_int(@weight) }

@@ -9,8 +9,8 @@ import ./fraction { Fraction, divide_exactly }
 import ./lookahead {
   Candidate, Move, Subset, best_plan, max_candidates, takes_only_marked, without,
 }
-import ./option { Outcome, weight_of }
 import ./search { Offer }
+import ./table { Outcome, weight_of }
 
 part proofs/playout
 

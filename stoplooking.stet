@@ -8,9 +8,10 @@ import ./fraction
 import ./lasting
 import ./option
 import ./search
+import ./table
 
 pub type Fraction = fraction.Fraction
-pub type Outcome = option.Outcome
+pub type Outcome = table.Outcome
 pub type Option = option.Option
 pub type OptionError = option.OptionError
 pub type LastingSearch = lasting.LastingSearch

@@ -2,7 +2,8 @@
 // is what makes `best_worth` the right thing for the search's claims to rest on.
 
 import ./backward { Worth, best_worth, better_of_each, worth_of_inspecting, worth_unseen }
-import ./option { Option, Outcome }
+import ./option { Option }
+import ./table { Outcome }
 
 part proofs/optimal
 

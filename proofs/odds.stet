@@ -1,6 +1,6 @@
 // Why a table's simplest form has the same odds, and so the same average and threshold.
 
-part of odds
+part of table
 
 // Whether each value has one row, with the highest first.
 spec fn are_merged(rows: [MergedRow]) -> Bool {
@@ -137,4 +137,10 @@ internal proof fn same_odds_same_values(a: [Outcome], b: [Outcome], value: Int) 
   claim can_happen(a, value) == can_happen(b, value)
 
   what_can_happen_has_weight(b, value)
+}
+
+internal proof fn weight_is_bounded(table: [Outcome]) {
+  claim table.sum(row => row.weight) <= table.size * (1 << 63)
+
+  if table.size > 0 { weight_is_bounded(table[..table.size - 1]) }
 }

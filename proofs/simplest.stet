@@ -1,6 +1,6 @@
 // Why the form that's computed is the simplest, and why the same odds have only one such form.
 
-part of odds
+part of table
 
 proof fn one_row_has_the_weight(rows: [MergedRow], at: Int) {
   require are_merged(rows) and 0 <= at < rows.size

@@ -96,9 +96,3 @@ proof fn fits_three_limbs(number: Integer) {
   limbs = number.magnitude.limbs
   if limbs.size > 3 { big.value_split_at_limb(limbs, limbs.size - 1) }
 }
-
-proof fn weight_is_bounded(table: [Outcome]) {
-  claim table.sum(row => row.weight) <= table.size * (1 << 63)
-
-  if table.size > 0 { weight_is_bounded(table[..table.size - 1]) }
-}

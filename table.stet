@@ -1,9 +1,35 @@
-// Puts a table in its simplest form. A search's work grows with the number of rows and with the
-// length of their weights, so this keeps it from depending on how the odds were written.
+// An option's table of possible values: its rows, their sums, and its simplest form.
 
-import ./option { Outcome, is_descending }
+import big { Integer }
 
 part proofs/odds, proofs/simplest
+
+// One row of an option's table. Its chance is its weight divided by the table's total weight.
+pub data Outcome { value: Int, weight: Int }
+
+internal fn Outcome.weighted_value(self) -> Integer { Integer.from_int(@value).mul_int(@weight) }
+
+internal fn weight_of(outcomes: [Outcome]) -> Integer {
+  claim result.value() == outcomes.sum(row => row.weight)
+
+  var total = Integer.from_int(0)
+  for outcome in outcomes { total = total.add_int(outcome.weight) }
+
+  total
+}
+
+// Multiplies a number by a sum of one table's weights. Advice uses this in place of `Integer.mul`,
+// which is recursive, and so can't be proved never to panic.
+internal fn times_weight(number: Integer, weight: Integer) -> Integer {
+  proved require 0 <= weight.value() < 1 << 120
+  claim result.value() == number.value() * weight.value()
+
+  if weight.to_int() is some(small) { return number.mul_int(small) }
+
+  wide = weight.to_i128() else panic("a table's weights add up to less than 2^120")
+  high = number.mul_int(Int(wide / (1 << 62)))
+  high.mul_int(1 << 62).add(number.mul_int(Int(wide % (1 << 62))))
+}
 
 pub spec fn is_distribution(table: [Outcome]) -> Bool {
   table.all(row => row.weight >= 0) and table.any(row => row.weight > 0)
@@ -18,6 +44,12 @@ pub spec fn have_same_odds(a: [Outcome], b: [Outcome]) -> Bool {
 
 pub spec fn weight_at(table: [Outcome], value: Int) -> Int {
   table.sum(row => if row.value == value { row.weight } else { 0 })
+}
+
+internal spec fn is_descending(outcomes: [Outcome]) -> Bool {
+  every i in 0..outcomes.size {
+    every j in 0..i { outcomes[j].value >= outcomes[i].value }
+  }
 }
 
 pub spec fn is_simplest(table: [Outcome]) -> Bool { is_packed(table) and is_in_lowest_terms(table) }
@@ -41,7 +73,8 @@ spec fn is_in_lowest_terms(table: [Outcome]) -> Bool {
 data MergedRow { value: Int, weight: i128 }
 
 // Returns the table with the same odds that has the least weights and the fewest rows, with the
-// highest value first.
+// highest value first. A search's work grows with the number of rows and with the length of their
+// weights, so this keeps it from depending on how the odds were written.
 internal fn simplest_form(table: [Outcome]) -> List<Outcome> {
   proved require is_distribution(table)
   claim have_same_odds(result, table) and is_simplest(result)
