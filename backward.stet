@@ -2,7 +2,7 @@
 // for claims. They go through every row of a table, and share no code with the search.
 
 import ./option { Option }
-import ./table { Outcome }
+import ./table { Outcome, weight_of, weighted_value_of }
 
 part proofs/backward
 
@@ -54,17 +54,14 @@ pub spec fn should_take_unseen(option: Option, going_on: Worth?) -> Bool {
 pub spec fn worth_unseen(option: Option) -> Worth {
   claim result.denominator > 0
 
-  Worth {
-    numerator: option.outcomes.sum(row => row.weight * row.value),
-    denominator: option.outcomes.sum(row => row.weight),
-  }
+  Worth { numerator: weighted_value_of(option.outcomes), denominator: weight_of(option.outcomes) }
 }
 
 // What it's worth to pay for an inspection, and then take the better of its offer and going on.
 pub spec fn worth_of_inspecting(option: Option, going_on: Worth?) -> Worth {
   claim result.denominator > 0 or (going_on is some(worth) and worth.denominator <= 0)
 
-  weight = option.outcomes.sum(row => row.weight)
+  weight = weight_of(option.outcomes)
   if going_on is some(worth) {
     Worth {
       numerator: better_of_each(option.outcomes, worth) - option.cost * weight * worth.denominator,
@@ -72,7 +69,7 @@ pub spec fn worth_of_inspecting(option: Option, going_on: Worth?) -> Worth {
     }
   } else {
     Worth {
-      numerator: option.outcomes.sum(row => row.weight * row.value) - option.cost * weight,
+      numerator: weighted_value_of(option.outcomes) - option.cost * weight,
       denominator: weight,
     }
   }
@@ -105,7 +102,7 @@ pub spec fn chance_of_reaching(options: [Option], from: Int, at: Int, fallback: 
   if not is_inspected(options, at - 1, fallback) { return before }
 
   table = options[at - 1].outcomes
-  weight = table.sum(row => row.weight)
+  weight = weight_of(table)
   turned_down = weight - accepted_weight(table, best_worth(options, at, fallback))
   Worth { numerator: before.numerator * turned_down, denominator: before.denominator * weight }
 }
@@ -125,7 +122,7 @@ pub spec fn chance_of_accepting(options: [Option], from: Int, at: Int, fallback:
   table = options[at].outcomes
   Worth {
     numerator: reaching.numerator * accepted_weight(table, best_worth(options, at + 1, fallback)),
-    denominator: reaching.denominator * table.sum(row => row.weight),
+    denominator: reaching.denominator * weight_of(table),
   }
 }
 

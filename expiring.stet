@@ -16,7 +16,7 @@ import ./option { Option }
 import ./search {
   Action, NothingToChoose, Offer, RecordError, ReviseError, check_inspected, check_uninspected,
 }
-import ./table { Outcome }
+import ./table { Outcome, weight_of }
 
 part proofs/endings, proofs/plan
 

@@ -4,7 +4,7 @@ import big { Integer }
 import ./fraction { Fraction, divide_exactly }
 import ./option { Option }
 import ./search { Offer }
-import ./table { Outcome, weight_of }
+import ./table { Outcome, sum_weights, weight_of, weighted_value_of }
 
 part proofs/tally
 
@@ -101,13 +101,13 @@ internal data Win {
 // outcomes. This is where the cost of inspecting it is charged, for all of its outcomes.
 internal fn Win.on_sight(at: Size, option: Option, accepted: [Outcome]) -> Win {
   claim result.option == at and result.out_of.value() == option.total_weight.value()
-  claim result.weight.value() == accepted.sum(row => row.weight) and not result.is_unseen
+  claim result.weight.value() == weight_of(accepted) and not result.is_unseen
   claim result.payoff.value()
-    == accepted.sum(row => row.weight * row.value) - option.cost * option.total_weight.value()
+    == weighted_value_of(accepted) - option.cost * option.total_weight.value()
 
   var payoff = option.total_weight.mul_int(-option.cost)
   for outcome in accepted { payoff = payoff.add(outcome.weighted_value()) }
-  Win { option: at, weight: weight_of(accepted), out_of: option.total_weight, payoff }
+  Win { option: at, weight: sum_weights(accepted), out_of: option.total_weight, payoff }
 }
 
 // Returns the Win in which an option is taken unseen, whatever its value is.

@@ -11,6 +11,7 @@ import ./playout { play_out }
 import ./search {
   Action, NothingToChoose, Offer, RecordError, ReviseError, check_inspected, check_uninspected,
 }
+import ./table { weight_of }
 
 part proofs/order
 
@@ -527,7 +528,7 @@ fn LastingSearch.add_contenders(self, at: Size, edit contenders: List<Contender>
   contenders.push(Contender { capped_value: option.threshold, is_capped: true, win: on_sight })
 
   for done, outcome in option.outcomes[capped.size..] {
-    invariant out_of.value() == option.outcomes[capped.size + done..].sum(row => row.weight)
+    invariant out_of.value() == weight_of(option.outcomes[capped.size + done..])
 
     if not @would_lead(outcome.value) { break }
     weight = Integer.from_int(outcome.weight)

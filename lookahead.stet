@@ -9,7 +9,9 @@
 import big { Integer }
 import ./fraction { Fraction }
 import ./option { Option, reached_average_is_lower }
-import ./table { Outcome, times_weight, weight_of }
+import ./table {
+  Outcome, sum_weights, times_weight, total_weight_limit, weight_of, weighted_value_of,
+}
 
 part proofs/lookahead
 
@@ -26,7 +28,7 @@ internal type Candidate {
   // How many of its rows would take the lead from what's in hand.
   pub readonly leading_count: Size,
 }
-  claim @average.numerator().value() == @option.outcomes.sum(row => row.weight * row.value)
+  claim @average.numerator().value() == weighted_value_of(@option.outcomes)
   claim @average.denominator().value() == @option.total_weight.value()
   claim @leading_count <= @option.outcomes.size
 
@@ -37,7 +39,7 @@ internal fn Candidate.new(at: Size, option: Option, would_lead: fn(Int) -> Bool)
 
 internal fn Candidate.leading_rows(self) -> [Outcome] {
   claim every row in result { row.weight > 0 }
-  claim result.sum(row => row.weight) <= @option.total_weight.value()
+  claim weight_of(result) <= @option.total_weight.value()
 
   @option.outcomes[..@leading_count]
 }
@@ -244,7 +246,7 @@ fn Prospect.add_rows(edit self, place: Size, value: Int, choices: [Choice]) {
   count = @rows.find_where(row => row.value != value) else @rows.size
   if count == 0 { return }
 
-  weight = weight_of(@rows[..count])
+  weight = sum_weights(@rows[..count])
   for rest, edit total in @winning_worths {
     if not is_member(rest, place) and choices[rest].worth is some(worth) {
       total = total.add(times_weight(worth, weight))

@@ -5,7 +5,7 @@ import ./fraction { Fraction }
 import ./table {
   Outcome, can_happen, have_same_odds, is_descending, is_distribution, is_simplest,
   one_simplest_form, same_odds_pass_on, same_odds_same_mean, same_odds_same_values, simplest_form,
-  weight_is_bounded, weight_of,
+  sum_weights, total_weight_limit, weight_is_bounded, weight_of, weighted_value_of,
 }
 
 part proofs/average, proofs/threshold
@@ -35,11 +35,9 @@ pub type Option {
   // Whether it's marked as one that may be taken without an inspection.
   pub readonly can_take_unseen: Bool,
 }
-  claim @cost >= 0 and @outcomes.size > 0 and is_descending(@outcomes)
-  claim every outcome in @outcomes { outcome.weight > 0 }
-  claim is_simplest(@outcomes)
-  claim @total_weight.value() == @outcomes.sum(row => row.weight)
-  claim 0 < @total_weight.value() < 1 << 120
+  claim @cost >= 0 and @outcomes.size > 0 and is_simplest(@outcomes)
+  claim @total_weight.value() == weight_of(@outcomes)
+  claim 0 < @total_weight.value() < total_weight_limit
   claim is_threshold(@threshold, @cost, @outcomes)
   claim @threshold.is_short()
   claim every in_hand: Int {
@@ -49,7 +47,7 @@ pub type Option {
 // Whether the expected improvement on the value in hand is more than the cost. Both sides are
 // multiplied by the total weight.
 pub spec fn is_worth_inspecting(cost: Int, table: [Outcome], in_hand: Int) -> Bool {
-  improvement(table, in_hand, 1) > cost * table.sum(row => row.weight)
+  improvement(table, in_hand, 1) > cost * weight_of(table)
 }
 
 // The weighted sum of how far the values exceed a fraction, times its denominator.
@@ -63,7 +61,7 @@ pub spec fn is_threshold(threshold: Fraction, cost: Int, table: [Outcome]) -> Bo
   numerator = threshold.numerator().value()
   denominator = threshold.denominator().value()
 
-  improvement(table, numerator, denominator) == cost * table.sum(row => row.weight) * denominator
+  improvement(table, numerator, denominator) == cost * weight_of(table) * denominator
     and any row in table { row.weight > 0 and row.value * denominator >= numerator }
 }
 
@@ -80,8 +78,8 @@ pub fn Option.new(cost: Int, table: [Outcome], can_take_unseen: Bool = false) ->
   claim if succeeds { have_same_odds(result.outcomes, table) }
   claim if succeeds { is_threshold(result.threshold, cost, table) }
   claim if succeeds {
-    result.average().numerator().value() * table.sum(row => row.weight)
-      == table.sum(row => row.weight * row.value) * result.average().denominator().value()
+    result.average().numerator().value() * weight_of(table)
+      == weighted_value_of(table) * result.average().denominator().value()
   }
 
   // A refusal gives a true reason.
@@ -94,7 +92,7 @@ pub fn Option.new(cost: Int, table: [Outcome], can_take_unseen: Bool = false) ->
   if table.all(row => row.weight == 0) { fail :no_possible_value }
 
   outcomes = simplest_form(table)
-  total_weight = weight_of(outcomes)
+  total_weight = sum_weights(outcomes)
   proof weight_is_bounded(outcomes)
   threshold = find_threshold(outcomes, cost)
   proof same_odds_same_mean(outcomes, table, value => value)
@@ -123,8 +121,8 @@ pub proof fn same_odds_same_rows(a: Option, a_table: [Outcome], b: Option, b_tab
 
 // Returns the table's average, which is what it's worth to take the option unseen.
 pub fn Option.average(self) -> Fraction {
-  claim result.numerator().value() == @outcomes.sum(row => row.weight * row.value)
-  claim result.denominator().value() == @outcomes.sum(row => row.weight)
+  claim result.numerator().value() == weighted_value_of(@outcomes)
+  claim result.denominator().value() == weight_of(@outcomes)
 
   var total = Integer.from_int(0)
   for outcome in @outcomes { total = total.add(outcome.weighted_value()) }
@@ -135,12 +133,12 @@ pub fn Option.average(self) -> Fraction {
 // Whether its average is more than what's in hand. Having nothing is worse than any average.
 pub spec fn Option.averages_above(self, in_hand: Int?) -> Bool {
   value = in_hand else return true
-  @outcomes.sum(row => row.weight * row.value) > value * @outcomes.sum(row => row.weight)
+  weighted_value_of(@outcomes) > value * weight_of(@outcomes)
 }
 
 pub spec fn Option.has_higher_average(self, other: Option) -> Bool {
-  @outcomes.sum(row => row.weight * row.value) * other.outcomes.sum(row => row.weight)
-    > other.outcomes.sum(row => row.weight * row.value) * @outcomes.sum(row => row.weight)
+  weighted_value_of(@outcomes) * weight_of(other.outcomes)
+    > weighted_value_of(other.outcomes) * weight_of(@outcomes)
 }
 
 // Whether inspecting this option isn't worth its cost to someone who has this value in hand.
@@ -164,12 +162,12 @@ fn find_threshold(outcomes: [Outcome], cost: Int) -> Fraction {
   claim is_threshold(result, cost, outcomes)
   claim result.is_short()
 
-  spec weighted_cost = outcomes.sum(row => row.weight) * cost
+  spec weighted_cost = weight_of(outcomes) * cost
   proof weight_is_bounded(outcomes)
-  var weight = Integer.from_int(0), payoff = weight_of(outcomes).mul_int(-cost), count = 0
+  var weight = Integer.from_int(0), payoff = sum_weights(outcomes).mul_int(-cost), count = 0
   while count < outcomes.size and weight.mul_int(outcomes[count].value).compare(payoff) >= 0 {
-    invariant weight.value() == outcomes[..count].sum(row => row.weight)
-    invariant payoff.value() == outcomes[..count].sum(row => row.weight * row.value) - weighted_cost
+    invariant weight.value() == weight_of(outcomes[..count])
+    invariant payoff.value() == weighted_value_of(outcomes[..count]) - weighted_cost
     invariant if count == 0 {
       weight.value() == 0 and payoff.value() <= 0
     } else {

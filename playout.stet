@@ -10,7 +10,7 @@ import ./lookahead {
   Candidate, Move, Subset, best_plan, max_candidates, takes_only_marked, without,
 }
 import ./search { Offer }
-import ./table { Outcome, weight_of }
+import ./table { Outcome, sum_weights, weight_of }
 
 part proofs/playout
 
@@ -27,7 +27,7 @@ type Pending {
   // For each subset that's left afterward, the share that goes to each unit of a row's weight.
   units: List<Integer>,
 }
-  claim @weight.value() == @rows.sum(row => row.weight) and @weight.value() >= 0
+  claim @weight.value() == weight_of(@rows) and @weight.value() >= 0
   claim every row in @rows { row.weight > 0 }
   claim every unit in @units { unit.value() >= 0 }
 
@@ -115,7 +115,7 @@ fn Pending.of(candidate: Candidate, subset_count: Size) -> Pending {
   }
 
   rows = candidate.leading_rows()
-  Pending { rows, weight: weight_of(rows), units: zeros(subset_count) }
+  Pending { rows, weight: sum_weights(rows), units: zeros(subset_count) }
 }
 
 fn lowest_value(pending: [Pending]) -> Int? {
@@ -159,7 +159,7 @@ fn Pending.take_leads(edit self, option: Size, value: Int, edit leads: List<Lead
   count = @rows.partition_point(row => row.value > value)
   if count == @rows.size { return }
 
-  weight = weight_of(@rows[count..])
+  weight = sum_weights(@rows[count..])
   for left, unit in @units {
     invariant share_of(leads)
       == share_of(old leads) + weight.value() * @units[..left].sum(each => each.value())

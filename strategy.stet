@@ -3,7 +3,7 @@
 
 import ./backward { Worth, best_worth, better_of_each, worth_of_inspecting, worth_unseen }
 import ./option { Option }
-import ./table { Outcome }
+import ./table { Outcome, weight_of, weighted_value_of }
 
 part proofs/optimal
 
@@ -37,7 +37,7 @@ pub spec fn scale_from(options: [Option], at: Int) -> Int {
   claim result > 0
 
   if not 0 <= at < options.size { return 1 }
-  options[at].outcomes.sum(row => row.weight) * scale_from(options, at + 1)
+  weight_of(options[at].outcomes) * scale_from(options, at + 1)
 }
 
 // What a strategy can expect to gain from option `at` on, times `scale_from(options, at)`.
@@ -54,9 +54,8 @@ pub spec fn gain_of(
   table = options[at].outcomes
   match strategy {
     :settle => (in_hand else 0) * scale_from(options, at)
-    :take_unseen => table.sum(row => row.weight * row.value) * scale_from(options, at + 1)
-    :pass_over(rest) =>
-      table.sum(row => row.weight) * gain_of(rest, options, at + 1, in_hand, fallback)
+    :take_unseen => weighted_value_of(table) * scale_from(options, at + 1)
+    :pass_over(rest) => weight_of(table) * gain_of(rest, options, at + 1, in_hand, fallback)
     :inspect(replies) => {
       found = range_list(0, min(table.size, replies.size)).sum(row => {
         table[row].weight

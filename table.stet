@@ -7,10 +7,16 @@ part proofs/odds, proofs/simplest
 // One row of an option's table. Its chance is its weight divided by the table's total weight.
 pub data Outcome { value: Int, weight: Int }
 
+// No table's weights add up to this, since a list has at most 2^56 rows, and an Int is below 2^63.
+internal const total_weight_limit: i128 = 1 << 120
+
+pub spec fn weight_of(rows: [Outcome]) -> Int { rows.sum(row => row.weight) }
+pub spec fn weighted_value_of(rows: [Outcome]) -> Int { rows.sum(row => row.weight * row.value) }
+
 internal fn Outcome.weighted_value(self) -> Integer { Integer.from_int(@value).mul_int(@weight) }
 
-internal fn weight_of(outcomes: [Outcome]) -> Integer {
-  claim result.value() == outcomes.sum(row => row.weight)
+internal fn sum_weights(outcomes: [Outcome]) -> Integer {
+  claim result.value() == weight_of(outcomes)
 
   var total = Integer.from_int(0)
   for outcome in outcomes { total = total.add_int(outcome.weight) }
@@ -21,12 +27,12 @@ internal fn weight_of(outcomes: [Outcome]) -> Integer {
 // Multiplies a number by a sum of one table's weights. Advice uses this in place of `Integer.mul`,
 // which is recursive, and so can't be proved never to panic.
 internal fn times_weight(number: Integer, weight: Integer) -> Integer {
-  proved require 0 <= weight.value() < 1 << 120
+  proved require 0 <= weight.value() < total_weight_limit
   claim result.value() == number.value() * weight.value()
 
   if weight.to_int() is some(small) { return number.mul_int(small) }
 
-  wide = weight.to_i128() else panic("a table's weights add up to less than 2^120")
+  wide = weight.to_i128() else panic("a table's weights add up to less than the limit")
   high = number.mul_int(Int(wide / (1 << 62)))
   high.mul_int(1 << 62).add(number.mul_int(Int(wide % (1 << 62))))
 }
@@ -38,7 +44,7 @@ pub spec fn is_distribution(table: [Outcome]) -> Bool {
 // Whether two tables give each value the same chance.
 pub spec fn have_same_odds(a: [Outcome], b: [Outcome]) -> Bool {
   every value: Int {
-    weight_at(a, value) * b.sum(row => row.weight) == weight_at(b, value) * a.sum(row => row.weight)
+    weight_at(a, value) * weight_of(b) == weight_at(b, value) * weight_of(a)
   }
 }
 
@@ -54,7 +60,8 @@ internal spec fn is_descending(outcomes: [Outcome]) -> Bool {
 
 pub spec fn is_simplest(table: [Outcome]) -> Bool { is_packed(table) and is_in_lowest_terms(table) }
 
-// Whether the highest value is first, and a value is repeated only after a row that's full.
+// Whether every weight is positive, the rows descend, and a value is repeated only after a row
+// that's full.
 spec fn is_packed(table: [Outcome]) -> Bool {
   every i, row in table {
     row.weight > 0 and every j in 0..i {
@@ -78,7 +85,7 @@ data MergedRow { value: Int, weight: i128 }
 internal fn simplest_form(table: [Outcome]) -> List<Outcome> {
   proved require is_distribution(table)
   claim have_same_odds(result, table) and is_simplest(result)
-  claim result.size > 0 and is_descending(result) and every row in result { row.weight > 0 }
+  claim result.size > 0
 
   var possible = table.filter(row => row.weight > 0)
   possible.sort_with((a, b) => a.value > b.value)
@@ -100,6 +107,8 @@ internal fn simplest_form(table: [Outcome]) -> List<Outcome> {
   }
 
   proof scaling_keeps_odds(outcomes, table, factor)
+  prove weight_of(table) > 0
+  prove weight_of(outcomes) != 0
   outcomes
 }
 

@@ -6,8 +6,8 @@ part of backward
 pub proof fn accepted_prefix(table: [Outcome], count: Int, going_on: Worth?) {
   require 0 <= count <= table.size
   require every at, row in table { is_as_good(row.value, going_on) == (at < count) }
-  claim accepted_weight(table, going_on) == table[..count].sum(row => row.weight)
-  claim accepted_value(table, going_on) == table[..count].sum(row => row.weight * row.value)
+  claim accepted_weight(table, going_on) == weight_of(table[..count])
+  claim accepted_value(table, going_on) == weighted_value_of(table[..count])
 
   if table.size > 0 {
     accepted_prefix(table[..table.size - 1], min(count, table.size - 1), going_on)
@@ -18,7 +18,7 @@ pub proof fn accepted_prefix(table: [Outcome], count: Int, going_on: Worth?) {
 pub proof fn split_by_acceptance(table: [Outcome], going_on: Worth) {
   claim better_of_each(table, going_on)
     == accepted_value(table, going_on) * going_on.denominator
-      + (table.sum(row => row.weight) - accepted_weight(table, going_on)) * going_on.numerator
+      + (weight_of(table) - accepted_weight(table, going_on)) * going_on.numerator
 
   if table.size > 0 { split_by_acceptance(table[..table.size - 1], going_on) }
 }

@@ -18,7 +18,7 @@ spec fn is_stock(stock: Stock, candidates: [Candidate], subset: Subset) -> Bool 
 // Its losing weight stays within what `times_weight` takes, however many of its rows win.
 spec fn Prospect.is_in_range(self) -> Bool {
   (every row in @rows { row.weight > 0 })
-    and 0 <= @rows.sum(row => row.weight) <= @losing_weight.value() < 1 << 120
+    and 0 <= weight_of(@rows) <= @losing_weight.value() < total_weight_limit
 }
 
 spec fn are_in_range(prospects: [Prospect], subset_count: Int) -> Bool {

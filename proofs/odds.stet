@@ -65,7 +65,7 @@ proof fn weights_scale(rows: [MergedRow], factor: Int, scaled: [MergedRow], valu
   }
 }
 
-spec fn weighted_sum(table: [Outcome], worth: fn(Int) -> Int) -> Int {
+internal spec fn weighted_sum(table: [Outcome], worth: fn(Int) -> Int) -> Int {
   table.sum(row => row.weight * worth(row.value))
 }
 
@@ -110,17 +110,16 @@ proof fn sums_in_ratio(
 proof fn scaling_keeps_odds(table: [Outcome], scaled: [Outcome], factor: Int) {
   require every value: Int { weight_at(table, value) * factor == weight_at(scaled, value) }
   claim have_same_odds(table, scaled)
-  claim table.sum(row => row.weight) * factor == scaled.sum(row => row.weight)
+  claim weight_of(table) * factor == weight_of(scaled)
 
   sums_in_ratio(table, factor, scaled, 1, _ => 1)
 }
 
 internal proof fn same_odds_same_mean(a: [Outcome], b: [Outcome], worth: fn(Int) -> Int) {
   require have_same_odds(a, b)
-  claim a.sum(row => row.weight * worth(row.value)) * b.sum(row => row.weight)
-    == b.sum(row => row.weight * worth(row.value)) * a.sum(row => row.weight)
+  claim weighted_sum(a, worth) * weight_of(b) == weighted_sum(b, worth) * weight_of(a)
 
-  sums_in_ratio(a, b.sum(row => row.weight), b, a.sum(row => row.weight), worth)
+  sums_in_ratio(a, weight_of(b), b, weight_of(a), worth)
 }
 
 internal spec fn can_happen(table: [Outcome], value: Int) -> Bool {
@@ -140,7 +139,7 @@ internal proof fn same_odds_same_values(a: [Outcome], b: [Outcome], value: Int) 
 }
 
 internal proof fn weight_is_bounded(table: [Outcome]) {
-  claim table.sum(row => row.weight) <= table.size * (1 << 63)
+  claim weight_of(table) <= table.size * (1 << 63)
 
   if table.size > 0 { weight_is_bounded(table[..table.size - 1]) }
 }

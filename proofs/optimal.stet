@@ -59,7 +59,7 @@ proof fn passing_is_within(gain: Int, options: [Option], at: Int, in_hand: Int?,
     best_worth(options, at + 1, fallback),
   )
   claim is_within(
-    options[at].outcomes.sum(row => row.weight) * gain,
+    weight_of(options[at].outcomes) * gain,
     scale_from(options, at),
     in_hand,
     best_worth(options, at, fallback),
@@ -100,7 +100,7 @@ proof fn replies_are_bounded(
     weighted(table, gains, count) * worth.denominator
       <= better_of_each(table[..count], worth) * scale
   } else {
-    weighted(table, gains, count) <= table[..count].sum(row => row.weight * row.value) * scale
+    weighted(table, gains, count) <= weighted_value_of(table[..count]) * scale
   }
 
   if count > 0 {
@@ -149,12 +149,12 @@ proof fn inspection_is_bounded(option: Option, found: Int, scale: Int, going_on:
   require if going_on is some(worth) {
     found * worth.denominator <= better_of_each(option.outcomes, worth) * scale
   } else {
-    found <= option.outcomes.sum(row => row.weight * row.value) * scale
+    found <= weighted_value_of(option.outcomes) * scale
   }
 
   claim is_at_most(
-    found - option.cost * (option.outcomes.sum(row => row.weight) * scale),
-    option.outcomes.sum(row => row.weight) * scale,
+    found - option.cost * (weight_of(option.outcomes) * scale),
+    weight_of(option.outcomes) * scale,
     worth_of_inspecting(option, going_on),
   )
 }

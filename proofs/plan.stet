@@ -17,7 +17,7 @@ spec fn is_win_from(win: Win, at: Int, option: Option, bar: Int?) -> Bool {
 }
 
 spec fn is_win_over(win: Win, at: Int, option: Option, going_on: Worth?) -> Bool {
-  weight = option.outcomes.sum(row => row.weight)
+  weight = weight_of(option.outcomes)
   win.option == at
     and not win.is_unseen
     and win.out_of.value() == weight

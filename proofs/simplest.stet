@@ -43,9 +43,7 @@ proof fn remainder_also_fits(total: Int, weight: Int, other: Int) {
 
 // Whether the table's odds can be written in whole weights that have this total.
 spec fn fits_total(table: [Outcome], total: Int) -> Bool {
-  every value: Int {
-    divides(table.sum(row => row.weight), weight_at(table, value) * total)
-  }
+  every value: Int { divides(weight_of(table), weight_at(table, value) * total) }
 }
 
 // If a lower total would do, so would each remainder in Euclid's algorithm, and the last of those
@@ -53,9 +51,9 @@ spec fn fits_total(table: [Outcome], total: Int) -> Bool {
 proof fn total_is_least(table: [Outcome], other: Int) {
   require is_in_lowest_terms(table) and other > 0 and fits_total(table, other)
   decreases other
-  claim table.sum(row => row.weight) <= other
+  claim weight_of(table) <= other
 
-  total = table.sum(row => row.weight)
+  total = weight_of(table)
   if total > other {
     if total % other == 0 {
       factor = Factor { value: total / other }
@@ -71,9 +69,9 @@ proof fn total_is_least(table: [Outcome], other: Int) {
 proof fn no_total_is_lower(simplest: [Outcome], other: [Outcome]) {
   require is_distribution(simplest) and is_distribution(other)
   require is_in_lowest_terms(simplest) and have_same_odds(simplest, other)
-  claim 0 < simplest.sum(row => row.weight) <= other.sum(row => row.weight)
+  claim 0 < weight_of(simplest) <= weight_of(other)
 
-  total_is_least(simplest, other.sum(row => row.weight))
+  total_is_least(simplest, weight_of(other))
 }
 
 // Both begin with the highest value that has any weight, and with as much of that weight as fits.

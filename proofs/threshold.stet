@@ -8,8 +8,7 @@ proof fn improvement_of_prefix(table: [Outcome], count: Int, numerator: Int, den
   require table[count - 1].value * denominator >= numerator
   require count == table.size or table[count].value * denominator < numerator
   claim improvement(table, numerator, denominator)
-    == table[..count].sum(row => row.weight * row.value) * denominator
-      - table[..count].sum(row => row.weight) * numerator
+    == weighted_value_of(table[..count]) * denominator - weight_of(table[..count]) * numerator
 
   all_reach(table[..count], numerator, denominator)
   none_reach(table[count..], numerator, denominator)
@@ -18,8 +17,7 @@ proof fn improvement_of_prefix(table: [Outcome], count: Int, numerator: Int, den
 proof fn all_reach(table: [Outcome], numerator: Int, denominator: Int) {
   require every row in table { row.value * denominator >= numerator }
   claim improvement(table, numerator, denominator)
-    == table.sum(row => row.weight * row.value) * denominator
-      - table.sum(row => row.weight) * numerator
+    == weighted_value_of(table) * denominator - weight_of(table) * numerator
 
   if table.size > 0 { all_reach(table[..table.size - 1], numerator, denominator) }
 }
@@ -42,8 +40,8 @@ proof fn same_odds_same_threshold(
   numerator = threshold.numerator().value()
   denominator = threshold.denominator().value()
   same_odds_same_mean(kept, table, value => max(value * denominator - numerator, 0))
-  kept_total = kept.sum(row => row.weight)
-  total = table.sum(row => row.weight)
+  kept_total = weight_of(kept)
+  total = weight_of(table)
   prove kept_total > 0
   prove improvement(kept, numerator, denominator) * total
     == improvement(table, numerator, denominator) * kept_total
