@@ -5,15 +5,17 @@
 import big { Integer }
 import ./forecast { Forecast, Win, cost_so_far, is_certain, no_win_no_share, spent, tally }
 import ./fraction { Fraction }
+import ./leader {
+  are_the_inspected, find_leader, is_at_most, is_first_of_equals, is_leader, takes_lead,
+}
 import ./lookahead { Candidate, best_plan, max_candidates }
 import ./option { Option, is_worth_inspecting, reached_averages_are_lower }
+import ./order { by_falling_threshold, is_threshold_order, lower_thresholds_are_reached }
 import ./playout { play_out }
 import ./search {
   Action, NothingToChoose, Offer, RecordError, ReviseError, check_inspected, check_uninspected,
 }
 import ./table { weight_of }
-
-part proofs/order
 
 pub data TooManyOptions { count: Size, limit: Size }
 
@@ -50,58 +52,6 @@ pub type LastingSearch {
   claim @has_marks == any option in @options { option.can_take_unseen }
   claim not @has_marks or @options.size <= max_candidates
 
-// Whether the order has every option, no threshold in it is below a later one, and options with
-// equal thresholds are as they were listed.
-spec fn is_threshold_order(order: [Size], options: [Option]) -> Bool {
-  order.size == options.size
-    and (every option in order { option < options.size })
-    and (every option in 0..options.size { order.has(option) })
-    and is_falling(order, options)
-}
-
-spec fn is_falling(order: [Size], options: [Option]) -> Bool {
-  every later in 0..order.size {
-    every earlier in 0..later {
-      order[earlier] < options.size
-        and order[later] < options.size
-        and not options[order[earlier]].threshold.is_below(options[order[later]].threshold)
-        and (order[earlier] < order[later]
-          or options[order[later]].threshold.is_below(options[order[earlier]].threshold))
-    }
-  }
-}
-
-spec fn is_leader(leader: Offer?, found: [Int?], fallback: Int?) -> Bool {
-  if leader is some(offer) {
-    offer.option < found.size
-      and found[offer.option] == offer.value
-      and is_at_most(fallback, offer.value)
-      and every value in found { is_at_most(value, offer.value) }
-  } else {
-    every value in found {
-      if value is some(seen) { not is_at_most(fallback, seen) }
-    }
-  }
-}
-
-spec fn are_the_inspected(recorded: [Size], found: [Int?]) -> Bool {
-  (every at in recorded { at < found.size and found[at] is not none })
-    and every at, value in found { value is none or recorded.has(at) }
-}
-
-// Whether no equal offer was recorded before this one.
-spec fn is_first_of_equals(offer: Offer, recorded: [Size], found: [Int?]) -> Bool {
-  any turn in 0..recorded.size {
-    recorded[turn] == offer.option
-      and every at in recorded[..turn] { at < found.size and found[at] != offer.value }
-  }
-}
-
-// Having no value is worse than having any.
-spec fn is_at_most(value: Int?, limit: Int) -> Bool {
-  if value is some(known) { known <= limit } else { true }
-}
-
 pub fn LastingSearch.new(take options: List<Option>, fallback: Int?) -> LastingSearch
     fails NothingToChoose | TooManyOptions {
   spec has_nothing = (old options).is_empty() and fallback is none
@@ -132,19 +82,6 @@ pub fn LastingSearch.new(take options: List<Option>, fallback: Int?) -> LastingS
   LastingSearch { options, fallback, found, recorded: [], leader: none, order, next: 0, has_marks }
 }
 
-// The sort is stable, so options with equal thresholds are inspected as they were listed.
-fn by_falling_threshold(options: [Option]) -> List<Size> {
-  claim is_threshold_order(result, options)
-
-  var order = List<Size>.filled_by(options.size, option => option)
-  prove is_strict_weak_order(
-    order,
-    (a, b) => options[a].threshold.compare(options[b].threshold) > 0,
-  )
-  order.sort_with((a, b) => options[a].threshold.compare(options[b].threshold) > 0)
-  order
-}
-
 // Returns the best value that can be had without inspecting anything more, counting the fallback.
 pub fn LastingSearch.in_hand(self) -> Int? {
   claim if result is some(best) {
@@ -156,14 +93,6 @@ pub fn LastingSearch.in_hand(self) -> Int? {
   }
 
   @leader?.value else @fallback
-}
-
-fn LastingSearch.would_lead(self, value: Int) -> Bool { takes_lead(value, @leader, @fallback) }
-
-// An offer loses a tie with an earlier one, and wins a tie with the fallback.
-fn takes_lead(value: Int, leader: Offer?, fallback: Int?) -> Bool {
-  if leader is some(offer) { return value > offer.value }
-  if fallback is some(lowest) { value >= lowest } else { true }
 }
 
 pub fn LastingSearch.next_action(self) -> Action {
@@ -307,7 +236,7 @@ fn LastingSearch.candidates(self) -> List<Candidate> {
     }
 
     if @is_better_unseen(at) or (@found[at] is none and not @is_pointless(at)) {
-      candidates.push(Candidate(at, @options[at], value => @would_lead(value)))
+      candidates.push(Candidate(at, @options[at], @leader, @fallback))
     }
   }
 
@@ -346,7 +275,7 @@ pub fn LastingSearch.record(edit self, option: Int, value: Int) fails RecordErro
 
   check_uninspected(@found, option)
 
-  if @would_lead(value) { @leader = Offer { option, value } }
+  if takes_lead(value, @leader, @fallback) { @leader = Offer { option, value } }
   @found[option] = value
   @recorded.push(option)
   while @next < @order.size and @found[@order[@next]] is not none {
@@ -389,31 +318,6 @@ pub fn LastingSearch.revise(edit self, option: Int, value: Int) fails ReviseErro
   } else if @leader is some(leader) and (leader.option == option or leader.value == value) {
     @leader = find_leader(@recorded, @found, @fallback)
   }
-}
-
-// The offers are weighed in the order in which they were recorded, since that settles ties.
-fn find_leader(recorded: [Size], found: [Int?], fallback: Int?) -> Offer? {
-  proved require are_the_inspected(recorded, found)
-  claim is_leader(result, found, fallback)
-  claim if result is some(offer) { is_first_of_equals(offer, recorded, found) }
-
-  var leader: Offer? = none
-  for done, option in recorded {
-    invariant every at in recorded[..done] {
-      found[at] is some(value) and not takes_lead(value, leader, fallback)
-    }
-
-    invariant if leader is some(offer) {
-      is_first_of_equals(offer, recorded, found)
-        and found[offer.option] == offer.value
-        and is_at_most(fallback, offer.value)
-    }
-
-    value = found[option] else panic("a recorded option has a value")
-    if takes_lead(value, leader, fallback) { leader = Offer { option, value } }
-  }
-
-  leader
 }
 
 // Returns how the search will end if its advice is followed from here on.
@@ -530,7 +434,7 @@ fn LastingSearch.add_contenders(self, at: Size, edit contenders: List<Contender>
   for done, outcome in option.outcomes[capped.size..] {
     invariant out_of.value() == weight_of(option.outcomes[capped.size + done..])
 
-    if not @would_lead(outcome.value) { break }
+    if not takes_lead(outcome.value, @leader, @fallback) { break }
     weight = Integer.from_int(outcome.weight)
     win = Win { option: at, weight, out_of, payoff: outcome.weighted_value() }
     contenders.push(Contender { capped_value: Fraction(outcome.value), is_capped: false, win })

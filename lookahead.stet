@@ -8,7 +8,9 @@
 
 import big { Integer }
 import ./fraction { Fraction }
+import ./leader { takes_lead }
 import ./option { Option, reached_average_is_lower }
+import ./search { Offer }
 import ./table {
   Outcome, sum_weights, times_weight, total_weight_limit, weight_of, weighted_value_of,
 }
@@ -32,8 +34,8 @@ internal type Candidate {
   claim @average.denominator().value() == @option.total_weight.value()
   claim @leading_count <= @option.outcomes.size
 
-internal fn Candidate.new(at: Size, option: Option, would_lead: fn(Int) -> Bool) -> Candidate {
-  leading_count = option.top_outcomes(would_lead).size
+internal fn Candidate.new(at: Size, option: Option, held: Offer?, fallback: Int?) -> Candidate {
+  leading_count = option.top_outcomes(value => takes_lead(value, held, fallback)).size
   Candidate { at, option, average: option.average(), leading_count }
 }
 
