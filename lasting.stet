@@ -2,9 +2,8 @@
 // threshold, and stop once the best value in hand reaches the next one. That isn't so while a
 // marked option's average beats what's in hand, and then lookahead.stet finds the plan.
 
-import big { Integer }
-import ./forecast { Forecast, Win, cost_so_far, is_certain, no_win_no_share, spent, tally }
-import ./fraction { Fraction }
+import ./capped { tally_capped_values }
+import ./forecast { Forecast, cost_so_far, spent }
 import ./leader {
   are_the_inspected, find_leader, is_at_most, is_first_of_equals, is_leader, takes_lead,
 }
@@ -15,7 +14,6 @@ import ./playout { play_out }
 import ./search {
   Action, NothingToChoose, Offer, RecordError, ReviseError, check_inspected, check_uninspected,
 }
-import ./table { weight_of }
 
 pub data TooManyOptions { count: Size, limit: Size }
 
@@ -320,12 +318,9 @@ pub fn LastingSearch.revise(edit self, option: Int, value: Int) fails ReviseErro
   }
 }
 
-// Returns how the search will end if its advice is followed from here on.
-//
-// There are too many paths to walk. But cap each option's value at its threshold, and the option
-// that Weitzman's plan chooses is always the one whose capped value is highest. The expected net
-// gain is the expected highest capped value too, since what a cap takes off is on average just the
-// cost. So it's enough to go through the capped values once, from the highest down.
+// Returns how the search will end if its advice is followed from here on. While the advice comes
+// from looking ahead, playout.stet follows that plan. Otherwise the plan goes by thresholds alone,
+// and capped.stet has a quicker way.
 pub fn LastingSearch.forecast(self) -> Forecast {
   claim result.option_count() == @options.size
 
@@ -354,39 +349,28 @@ pub fn LastingSearch.forecast(self) -> Forecast {
   }
 
   if @has_better_unseen() {
-    cost = cost_so_far(@options, @found)
-    return play_out(@options.size, @candidates(), @leader, @fallback, cost)
+    play_out(@options.size, @candidates(), @leader, @fallback, cost_so_far(@options, @found))
+  } else {
+    tally_capped_values(@options, @found, @options_to_inspect(), @leader, @fallback)
   }
+}
 
-  var contenders = List<Contender>()
-  for done, option in @order[@next..] {
-    invariant every each in contenders {
-      @is_contending(each.win.option) and not each.win.is_unseen
-    }
+// Returns the options that it would pay to inspect, with the highest threshold first.
+fn LastingSearch.options_to_inspect(self) -> List<Size> {
+  claim every at in result { @is_contending(at) }
+  claim result.is_empty() == (@next == @order.size or @is_pointless(@order[@next]))
 
-    invariant if done > 0 and @in_hand() is none {
-      any each in contenders { is_certain(each.win) }
-    }
-
+  var to_inspect = List<Size>()
+  for done, at in @order[@next..] {
+    invariant every each in to_inspect { @is_contending(each) }
+    invariant to_inspect.is_empty() == (done == 0)
     invariant done == 0 or not @is_pointless(@order[@next])
-    invariant if done == 0 { contenders.size == 0 }
 
-    if @is_pointless(option) { break }
-    if @found[option] is none { @add_contenders(option, edit contenders) }
+    if @is_pointless(at) { break }
+    if @found[at] is none { to_inspect.push(at) }
   }
 
-  // The sort is stable, so of equal offers, the one that's inspected first wins.
-  contenders.sort_with((a, b) => a.beats(b))
-  wins = contenders.map(each => each.win)
-
-  forecast = tally(@options, @found, wins, @leader, @fallback)
-  prove every at in 0..@options.size {
-    if not @can_still_win(at) { forecast.share_of(at) == 0 }
-  } by {
-    no_win_no_share(wins, wins.size, forecast.total_share(), at)
-  }
-
-  forecast
+  to_inspect
 }
 
 spec fn LastingSearch.can_still_win(self, at: Int) -> Bool {
@@ -402,42 +386,4 @@ spec fn LastingSearch.is_contending(self, at: Int) -> Bool {
     } else {
       true
     }
-}
-
-type Contender { capped_value: Fraction, is_capped: Bool, win: Win }
-
-// An offer that equals a threshold stops the search before that option is inspected.
-fn Contender.beats(self, other: Contender) -> Bool {
-  order = @capped_value.compare(other.capped_value)
-  order > 0 or (order == 0 and other.is_capped and not @is_capped)
-}
-
-// Adds each capped value of an option that would beat what's in hand, from the highest down.
-fn LastingSearch.add_contenders(self, at: Size, edit contenders: List<Contender>) {
-  spec earlier = old contenders
-  claim contenders.size > earlier.size and every index, each in contenders {
-    if index < earlier.size {
-      identical(each, earlier[index])
-    } else {
-      each.win.option == at and not each.win.is_unseen
-    }
-  }
-
-  claim if @in_hand() is none { is_certain(contenders[contenders.size - 1].win) }
-
-  option = @options[at]
-  capped = option.top_outcomes(value => option.threshold.is_at_most(value))
-  on_sight = Win.on_sight(at, option, capped)
-  var out_of = on_sight.out_of.sub(on_sight.weight)
-  contenders.push(Contender { capped_value: option.threshold, is_capped: true, win: on_sight })
-
-  for done, outcome in option.outcomes[capped.size..] {
-    invariant out_of.value() == weight_of(option.outcomes[capped.size + done..])
-
-    if not takes_lead(outcome.value, @leader, @fallback) { break }
-    weight = Integer.from_int(outcome.weight)
-    win = Win { option: at, weight, out_of, payoff: outcome.weighted_value() }
-    contenders.push(Contender { capped_value: Fraction(outcome.value), is_capped: false, win })
-    out_of = out_of.sub(weight)
-  }
 }

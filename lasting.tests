@@ -1,5 +1,6 @@
 import sim
 import tasks
+import ./fraction { Fraction }
 import ./tests/either { Search, lasting }
 import ./tests/helpers { marked, option_of, summary, unmarked }
 
