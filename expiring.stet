@@ -1,6 +1,7 @@
 // A search in which the options come in a fixed order, and an offer expires as soon as a later
 // option is inspected. An option can be passed over for free, and the fallback never expires.
 
+import big { Integer }
 import ./backward {
   Worth, chance_of_accepting, chance_of_reaching, is_equal, is_inspected, accepted_prefix,
   accepted_value, accepted_weight, best_worth, is_as_good, is_less, split_by_acceptance,
@@ -142,39 +143,70 @@ fn plan_backward(options: [Option], fallback: Int?) -> List<Step> {
     lowest_acceptable = if going_on is some(worth) { round_up(worth) } else { none }
     win = win_from(at, option, lowest_acceptable)
     proof worth_by_best_bar(win, at, option, lowest_acceptable, as_worth(going_on))
-    spec passing = as_worth(going_on)
     proof nothing_free_is_better(options, at, fallback)
-    inspecting = worth_if_better(win, going_on)
-    beats_passing = inspecting is not none
-    if beats_passing { going_on = inspecting }
+    decision = decide(option, win, going_on)
+    plan.push(Step {
+      is_worth_inspecting: decision is :inspect(_),
+      is_taken_unseen: decision is :take_unseen(_),
+      lowest_acceptable,
+    })
 
-    // Taking it unseen loses a tie with passing it over, and wins one with inspecting it.
-    is_taken_unseen = is_better_unseen(option, going_on, wins_tie: beats_passing)
-    if is_taken_unseen { going_on = option.average() }
-
-    is_worth_inspecting = beats_passing and not is_taken_unseen
-    prove is_taken_unseen == should_take_unseen(option, passing)
-    prove is_worth_inspecting == should_inspect(option, passing)
-    plan.push(Step { is_worth_inspecting, is_taken_unseen, lowest_acceptable })
+    match take decision {
+      :inspect(worth) | :take_unseen(worth) => going_on = worth
+      :pass_over => {}
+    }
   }
 
   plan.reverse()
   plan
 }
 
-fn is_better_unseen(option: Option, otherwise: Fraction?, wins_tie: Bool) -> Bool {
-  claim result
-    == (option.can_take_unseen
-      and if wins_tie and as_worth(otherwise) is some(rival) {
-        not is_less(worth_unseen(option), rival)
-      } else {
-        is_less(as_worth(otherwise), worth_unseen(option))
-      })
+// What to do at an option, and what that's worth. Passing it over is worth the same as going on.
+type Decision = pass_over | take_unseen(Fraction) | inspect(Fraction)
 
-  if not option.can_take_unseen { return false }
-  worth = otherwise else return true
-  order = option.average().compare(worth)
-  order > 0 or (order == 0 and wins_tie)
+// Picks the move that's worth most. A tie goes to passing over, and then to taking the option
+// unseen, so each move here has to beat those below it. The Win is that of inspecting the option.
+fn decide(option: Option, win: Win, going_on: Fraction?) -> Decision {
+  proved require worth_of_win(win, as_worth(going_on))
+    == worth_of_inspecting(option, as_worth(going_on))
+  claim (result is :inspect(_)) == should_inspect(option, as_worth(going_on))
+  claim (result is :take_unseen(_)) == should_take_unseen(option, as_worth(going_on))
+  claim if result is :inspect(worth) {
+    as_worth(worth) == worth_of_inspecting(option, as_worth(going_on))
+  }
+
+  claim if result is :take_unseen(worth) { as_worth(worth) == worth_unseen(option) }
+
+  unseen = if option.can_take_unseen { some(option.average()) } else { none }
+  surplus = surplus_over(going_on, win)
+  proof if as_worth(going_on) is some(exact) { surplus_decides(win, exact) }
+  if going_on is none or surplus.sign() > 0 {
+    inspecting = with_surplus(going_on, surplus, win.out_of)
+    prove as_worth(inspecting) == worth_of_win(win, as_worth(going_on))
+    if beats(inspecting, unseen) { return :inspect(inspecting) }
+  }
+
+  if take unseen is some(worth) and beats(worth, going_on) { return :take_unseen(worth) }
+  :pass_over
+}
+
+// A rival that's none is a move that can't be made.
+fn beats(worth: Fraction, rival: Fraction?) -> Bool {
+  if rival is some(other) { worth.compare(other) > 0 } else { true }
+}
+
+// Returns how much more it's worth to try for a Win than to go on at once, times the Win's `out_of`
+// and the denominator of going on. Its sign compares the two without multiplying long fractions.
+// With nothing to go on to, it's measured from 0.
+fn surplus_over(going_on: Fraction?, win: Win) -> Integer {
+  worth = going_on else return win.payoff
+  worth.denominator().mul(win.payoff).sub(worth.numerator().mul(win.weight))
+}
+
+// Adds that surplus to going on, which gives what it's worth to try for the Win.
+fn with_surplus(going_on: Fraction?, take surplus: Integer, out_of: Integer) -> Fraction {
+  worth = going_on else return Fraction.of(surplus, out_of)
+  Fraction.of(worth.numerator().mul(out_of).add(surplus), worth.denominator().mul(out_of))
 }
 
 fn win_from(at: Size, option: Option, lowest_acceptable: Int?) -> Win {
@@ -201,28 +233,6 @@ fn round_up(worth: Fraction) -> Int? {
   }
 
   whole.to_int()
-}
-
-// Returns what it's worth to inspect an option and then go on if it doesn't win, or none if that's
-// no better than passing it over.
-fn worth_if_better(win: Win, going_on: Fraction?) -> Fraction? {
-  claim if going_on is some(worth) and result is some(better) {
-    every whole: Int {
-      if is_at_least(worth, whole) { is_at_least(better, whole) }
-    }
-  }
-
-  claim if going_on is none { result is not none }
-
-  spec inspecting = worth_of_win(win, as_worth(going_on))
-  claim (result is not none) == is_less(as_worth(going_on), inspecting)
-  claim result is none or as_worth(result) == inspecting
-
-  worth = going_on else return Fraction.of(win.payoff, win.out_of)
-  surplus = worth.denominator().mul(win.payoff).sub(worth.numerator().mul(win.weight))
-  proof if as_worth(going_on) is some(exact) { surplus_decides(win, exact) }
-  if surplus.sign() <= 0 { return none }
-  Fraction.of(worth.numerator().mul(win.out_of).add(surplus), worth.denominator().mul(win.out_of))
 }
 
 // Whether it's too late to inspect or choose this option.
