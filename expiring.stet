@@ -3,10 +3,10 @@
 
 import big { Integer }
 import ./backward {
-  Worth, chance_of_accepting, chance_of_reaching, is_equal, is_inspected, accepted_prefix,
-  accepted_value, accepted_weight, best_worth, is_as_good, is_less, split_by_acceptance,
-  worth_of_inspecting, nothing_free_is_better, should_inspect, should_take_unseen, worth_unseen,
-  worths_are_ordered,
+  Ratio, accepted_prefix, accepted_value, accepted_weight, best_worth, chance_of_accepting,
+  chance_of_reaching, is_as_good, is_equal, is_inspected, is_less, nothing_free_is_better,
+  ratios_are_ordered, should_inspect, should_take_unseen, split_by_acceptance, worth_of_inspecting,
+  worth_unseen,
 }
 import ./forecast {
   Forecast, Win, divides_evenly, is_certain, payoff_after, share_after, spent, tally,
@@ -59,13 +59,13 @@ spec fn Step.is_passed_over(self) -> Bool { not @is_worth_inspecting and not @is
 
 // An option is inspected or taken unseen just if that's best, and an offer is accepted just if it's
 // as good as going on.
-spec fn is_best_step(step: Step, option: Option, going_on: Worth?) -> Bool {
+spec fn is_best_step(step: Step, option: Option, going_on: Ratio?) -> Bool {
   step.is_worth_inspecting == should_inspect(option, going_on)
     and step.is_taken_unseen == should_take_unseen(option, going_on)
     and is_best_bar(step.lowest_acceptable, going_on)
 }
 
-spec fn is_best_bar(lowest_acceptable: Int?, going_on: Worth?) -> Bool {
+spec fn is_best_bar(lowest_acceptable: Int?, going_on: Ratio?) -> Bool {
   every offer: Int {
     is_as_good(offer, going_on)
       == if lowest_acceptable is some(lowest) { offer >= lowest } else { true }
@@ -123,7 +123,7 @@ fn plan_backward(options: [Option], fallback: Int?) -> List<Step> {
   var plan = List<Step>(), going_on = fallback.map(value => Fraction(value))
   for at, option in reverse options {
     invariant plan.size == options.size - at
-    invariant as_worth(going_on) == best_worth(options, at, fallback)
+    invariant as_ratio(going_on) == best_worth(options, at, fallback)
     invariant every done, step in plan {
       is_best_step(
         step,
@@ -142,7 +142,7 @@ fn plan_backward(options: [Option], fallback: Int?) -> List<Step> {
 
     lowest_acceptable = if going_on is some(worth) { round_up(worth) } else { none }
     win = win_from(at, option, lowest_acceptable)
-    proof worth_by_best_bar(win, at, option, lowest_acceptable, as_worth(going_on))
+    proof worth_by_best_bar(win, at, option, lowest_acceptable, as_ratio(going_on))
     proof nothing_free_is_better(options, at, fallback)
     decision = decide(option, win, going_on)
     plan.push(Step {
@@ -167,22 +167,22 @@ type Decision = pass_over | take_unseen(Fraction) | inspect(Fraction)
 // Picks the move that's worth most. A tie goes to passing over, and then to taking the option
 // unseen, so each move here has to beat those below it. The Win is that of inspecting the option.
 fn decide(option: Option, win: Win, going_on: Fraction?) -> Decision {
-  proved require worth_of_win(win, as_worth(going_on))
-    == worth_of_inspecting(option, as_worth(going_on))
-  claim (result is :inspect(_)) == should_inspect(option, as_worth(going_on))
-  claim (result is :take_unseen(_)) == should_take_unseen(option, as_worth(going_on))
+  proved require worth_of_win(win, as_ratio(going_on))
+    == worth_of_inspecting(option, as_ratio(going_on))
+  claim (result is :inspect(_)) == should_inspect(option, as_ratio(going_on))
+  claim (result is :take_unseen(_)) == should_take_unseen(option, as_ratio(going_on))
   claim if result is :inspect(worth) {
-    as_worth(worth) == worth_of_inspecting(option, as_worth(going_on))
+    as_ratio(worth) == worth_of_inspecting(option, as_ratio(going_on))
   }
 
-  claim if result is :take_unseen(worth) { as_worth(worth) == worth_unseen(option) }
+  claim if result is :take_unseen(worth) { as_ratio(worth) == worth_unseen(option) }
 
   unseen = if option.can_take_unseen { some(option.average()) } else { none }
   surplus = surplus_over(going_on, win)
-  proof if as_worth(going_on) is some(exact) { surplus_decides(win, exact) }
+  proof if as_ratio(going_on) is some(exact) { surplus_decides(win, exact) }
   if going_on is none or surplus.sign() > 0 {
     inspecting = with_surplus(going_on, surplus, win.out_of)
-    prove as_worth(inspecting) == worth_of_win(win, as_worth(going_on))
+    prove as_ratio(inspecting) == worth_of_win(win, as_ratio(going_on))
     if beats(inspecting, unseen) { return :inspect(inspecting) }
   }
 
@@ -214,7 +214,7 @@ fn win_from(at: Size, option: Option, lowest_acceptable: Int?) -> Win {
   claim if lowest_acceptable is none { is_certain(result) }
 
   accepted = option.top_outcomes(value => reaches(value, lowest_acceptable))
-  proof accepted_prefix(option.outcomes, accepted.size, bar_as_worth(lowest_acceptable))
+  proof accepted_prefix(option.outcomes, accepted.size, whole_as_ratio(lowest_acceptable))
   Win.on_sight(at, option, accepted)
 }
 
@@ -262,7 +262,7 @@ pub fn ExpiringSearch.next_action(self) -> Action {
   }
 
   // What's taken unseen is worth as much as the fallback, and more than the open offer.
-  claim if result is :take_unseen(at) and bar_as_worth(@fallback) is some(fallback) {
+  claim if result is :take_unseen(at) and whole_as_ratio(@fallback) is some(fallback) {
     not is_less(worth_unseen(@options[at]), fallback)
   }
 
@@ -328,11 +328,11 @@ spec fn ExpiringSearch.can_take_unseen(self, at: Int) -> Bool {
     and not @has_expired(at)
 }
 
-spec fn ExpiringSearch.worth_of_ending(self, action: Action) -> Worth? {
+spec fn ExpiringSearch.worth_of_ending(self, action: Action) -> Ratio? {
   match action {
-    :choose(at) if at < @found.size => bar_as_worth(@found[at])
+    :choose(at) if at < @found.size => whole_as_ratio(@found[at])
     :take_unseen(at) if at < @options.size => worth_unseen(@options[at])
-    :walk_away => bar_as_worth(@fallback)
+    :walk_away => whole_as_ratio(@fallback)
     else => none
   }
 }

@@ -117,17 +117,11 @@ internal data Plan {
 
 internal fn Plan.first_move(self) -> Move { @moves[@moves.size - 1] }
 
-// To keep them whole, worths are multiplied by their subset's scale. It's none if there would be
-// nothing to settle for.
+// To keep them whole, worths are multiplied by their subset's scale, which is the product of its
+// members' total weights. This one is none if there would be nothing to settle for.
 type Choice { move: Move, worth: Integer? }
 
-// What's known of a subset whatever is in hand.
-type Stock {
-  // The product of its members' total weights.
-  scale: Integer,
-  best_unseen: Unseen?,
-}
-
+// The member of a subset that's best to take unseen, whatever is in hand.
 type Unseen { place: u8, worth: Integer }
 
 // What it's worth to inspect one candidate, with some value in hand.
@@ -150,34 +144,42 @@ internal fn best_plan(candidates: [Candidate], in_hand: Int?) -> Plan {
   claim takes_only_marked(result.moves, candidates)
   claim every moves in result.later_moves { takes_only_marked(moves, candidates) }
 
-  stocks = List<Stock>.filled_by(1 << candidates.size, subset => Stock.of(candidates, subset))
-  var prospects = candidates.map(candidate => Prospect.of(candidate, stocks))
+  subset_count = 1 << candidates.size
+  scales = List<Integer>.filled_by(subset_count, subset => scale_of(candidates, subset))
+  best_unseen = List<Unseen?>.filled_by(subset_count, subset => Unseen.best_of(candidates, subset))
+  var prospects = candidates.map(candidate => Prospect.of(candidate, scales))
   var later_moves = List<List<Move>>()
   while prospects.filter_map(prospect => prospect.rows.first()?.value).max() is some(value) {
     decreases row_count(prospects)
     invariant every moves in later_moves { takes_only_marked(moves, candidates) }
 
-    choices = best_choices(candidates, stocks, prospects, value)
+    choices = best_choices(candidates, scales, best_unseen, prospects, value)
     later_moves.push(choices.map(choice => choice.move))
     add_rows_to_all(edit prospects, value, choices)
   }
 
-  choices = best_choices(candidates, stocks, prospects, in_hand)
-  all = stocks.size - 1
+  choices = best_choices(candidates, scales, best_unseen, prospects, in_hand)
+  all = subset_count - 1
   prove every place in 0..candidates.size { is_member(all, place) }
 
   worth = choices[all].worth else panic("a candidate can be chosen")
-  Plan { moves: choices.map(choice => choice.move), later_moves, worth, scale: stocks[all].scale }
+  Plan { moves: choices.map(choice => choice.move), later_moves, worth, scale: scales[all] }
 }
 
-fn Stock.of(candidates: [Candidate], subset: Subset) -> Stock {
+fn Unseen.best_of(candidates: [Candidate], subset: Subset) -> Unseen? {
   proved require candidates.size <= max_candidates
-  claim is_stock(result, candidates, subset)
+  claim is_best_unseen(result, candidates, subset)
 
-  scale = scaled(Integer.from_int(1), candidates, subset)
-  place = best_to_take(candidates, subset) else return Stock { scale, best_unseen: none }
+  place = try best_to_take(candidates, subset)
   worth = scaled(candidates[place].average.numerator(), candidates, without(subset, place))
-  Stock { scale, best_unseen: Unseen { place: u8(place), worth } }
+  Unseen { place: u8(place), worth }
+}
+
+fn scale_of(candidates: [Candidate], subset: Subset) -> Integer {
+  proved require candidates.size <= max_candidates
+  claim result.value() > 0
+
+  scaled(Integer.from_int(1), candidates, subset)
 }
 
 // Multiplies a number by the total weight of each member.
@@ -202,7 +204,7 @@ fn best_to_take(candidates: [Candidate], subset: Subset) -> Size? {
     invariant is_best_if_any(best, candidates, subset, place)
 
     if not is_member(subset, place) or not candidate.option.can_take_unseen { continue }
-    if best is some(rival) and not candidate.is_better_unseen(candidates[rival]) { continue }
+    if best is some(rival) and not candidate.is_taken_before(candidates[rival]) { continue }
     proof if best is some(rival) { outranks_the_rest(candidates, candidate, candidates[rival]) }
     best = place
   }
@@ -210,7 +212,8 @@ fn best_to_take(candidates: [Candidate], subset: Subset) -> Size? {
   best
 }
 
-fn Candidate.is_better_unseen(self, other: Candidate) -> Bool {
+// Of two that could be taken unseen, the higher average comes first, and then the first listed.
+fn Candidate.is_taken_before(self, other: Candidate) -> Bool {
   claim result == @outranks(other)
 
   order = times_weight(@average.numerator(), other.option.total_weight)
@@ -219,12 +222,12 @@ fn Candidate.is_better_unseen(self, other: Candidate) -> Bool {
 }
 
 // This starts with a value in hand that no row beats.
-fn Prospect.of(candidate: Candidate, stocks: [Stock]) -> Prospect {
-  claim result.is_in_range() and result.winning_worths.size == stocks.size
+fn Prospect.of(candidate: Candidate, scales: [Integer]) -> Prospect {
+  claim result.is_in_range() and result.winning_worths.size == scales.size
 
   weight = candidate.option.total_weight
   cost = candidate.option.cost
-  winning_worths = stocks.map(stock => times_weight(stock.scale, weight).mul_int(-cost))
+  winning_worths = scales.map(scale => times_weight(scale, weight).mul_int(-cost))
   Prospect { rows: candidate.leading_rows(), losing_weight: weight, winning_worths }
 }
 
@@ -263,13 +266,15 @@ fn Prospect.add_rows(edit self, place: Size, value: Int, choices: [Choice]) {
 // better to replace another, so they're tried in the order in which they win ties.
 fn best_choices(
   candidates: [Candidate],
-  stocks: [Stock],
+  scales: [Integer],
+  best_unseen: [Unseen?],
   prospects: [Prospect],
   in_hand: Int?,
 ) -> List<Choice> {
-  proved require are_prospects(prospects, candidates) and stocks.size == 1 << candidates.size
-  proved require every subset, stock in stocks { is_stock(stock, candidates, subset) }
-  claim result.size == stocks.size
+  proved require are_prospects(prospects, candidates) and scales.size == 1 << candidates.size
+  proved require best_unseen.size == scales.size
+  proved require every subset, unseen in best_unseen { is_best_unseen(unseen, candidates, subset) }
+  claim result.size == scales.size
   claim every subset, choice in result { is_sensible(choice.move, candidates, subset, in_hand) }
   claim every subset, choice in result {
     if candidates.size > 0 and is_member(subset, 0) { choice.worth is not none }
@@ -280,18 +285,18 @@ fn best_choices(
   is_reached = candidates.map(each => in_hand is some(value) and each.average.is_at_most(value))
 
   var choices = List<Choice>()
-  for subset, stock in stocks {
+  for subset, scale in scales {
     invariant choices.size == subset
     invariant every done, choice in choices { is_sensible(choice.move, candidates, done, in_hand) }
     invariant every done, choice in choices {
       if candidates.size > 0 and is_member(done, 0) { choice.worth is not none }
     }
 
-    proof best_average_decides(stock, candidates, subset, in_hand)
-    var best = if stock.best_unseen is some(unseen) and not is_reached[unseen.place] {
+    proof best_average_decides(best_unseen[subset], candidates, subset, in_hand)
+    var best = if best_unseen[subset] is some(unseen) and not is_reached[unseen.place] {
       Choice { move: :take_unseen(unseen.place), worth: unseen.worth }
     } else {
-      Choice { move: :settle, worth: in_hand.map(value => stock.scale.mul_int(value)) }
+      Choice { move: :settle, worth: in_hand.map(value => scale.mul_int(value)) }
     }
 
     for place, prospect in prospects {

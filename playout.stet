@@ -53,11 +53,11 @@ internal fn play_out(
 
   claim result.option_count() == option_count
   claim every at in 0..option_count {
-    result.share_of(at) == 0 or is_candidate(at, candidates) or held?.option == at
+    result.share_of(at) == 0 or is_among(at, candidates) or held?.option == at
   }
 
   claim every at in 0..option_count {
-    result.unseen_share_of(at) == 0 or is_marked_candidate(at, candidates)
+    result.unseen_share_of(at) == 0 or is_marked_among(at, candidates)
   }
 
   claim if held is not none or fallback is none { result.share_of_walking_away() == 0 }
@@ -72,7 +72,7 @@ internal fn play_out(
   prove playout.total() == 0
   var walk_away_share = Integer.from_int(0)
   unbeaten = playout.follow(candidates, plan.moves, plan.moves.size - 1, plan.scale)
-  prove every at, share in playout.shares { share.value() == 0 or is_candidate(at, candidates) }
+  prove every at, share in playout.shares { share.value() == 0 or is_among(at, candidates) }
   if held is some(offer) {
     playout.credit(offer.option, unbeaten)
   } else {
@@ -86,7 +86,7 @@ internal fn play_out(
 
     // Only a candidate or the offer that's held ever gets a share.
     invariant every at, share in playout.shares {
-      share.value() == 0 or is_candidate(at, candidates) or held?.option == at
+      share.value() == 0 or is_among(at, candidates) or held?.option == at
     }
 
     moves = plan.later_moves.pop() else panic("the plan has moves for each value that can lead")
@@ -98,11 +98,11 @@ internal fn play_out(
   Forecast.of(gain, playout.shares, playout.unseen_shares, walk_away_share, plan.scale)
 }
 
-internal spec fn is_candidate(at: Int, candidates: [Candidate]) -> Bool {
+internal spec fn is_among(at: Int, candidates: [Candidate]) -> Bool {
   any each in candidates { each.at == at }
 }
 
-internal spec fn is_marked_candidate(at: Int, candidates: [Candidate]) -> Bool {
+internal spec fn is_marked_among(at: Int, candidates: [Candidate]) -> Bool {
   any each in candidates { each.at == at and each.option.can_take_unseen }
 }
 
@@ -136,7 +136,7 @@ fn Playout.follow_leads(edit self, candidates: [Candidate], moves: [Move], value
   var leads = List<Lead>()
   for place, candidate in candidates {
     invariant @fits(candidates) and @total() + share_of(leads) == (old self).total()
-    invariant every lead in leads { is_candidate(lead.option, candidates) }
+    invariant every lead in leads { is_among(lead.option, candidates) }
 
     @pending[place].take_leads(candidate.at, value, edit leads)
   }

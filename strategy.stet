@@ -1,7 +1,7 @@
 // Every way to go through offers that expire, and the rule that none beats working backward. This
 // is what makes `best_worth` the right thing for the search's claims to rest on.
 
-import ./backward { Worth, best_worth, better_of_each, worth_of_inspecting, worth_unseen }
+import ./backward { Ratio, best_worth, better_of_each, worth_of_inspecting, worth_unseen }
 import ./option { Option }
 import ./table { Outcome, weight_of, weighted_value_of }
 
@@ -134,7 +134,7 @@ pub proof fn no_strategy_gains_more(
 }
 
 // Whether `gain / scale` is at most what's in hand, or at most what going on is worth.
-pub spec fn is_within(gain: Int, scale: Int, in_hand: Int?, going_on: Worth?) -> Bool {
+pub spec fn is_within(gain: Int, scale: Int, in_hand: Int?, going_on: Ratio?) -> Bool {
   (in_hand is some(value) and gain <= value * scale)
     or (going_on is some(worth) and gain * worth.denominator <= worth.numerator * scale)
 }

@@ -3,7 +3,7 @@
 part of backward
 
 // If the accepted rows are just the first ones, the sums over them are sums over that prefix.
-pub proof fn accepted_prefix(table: [Outcome], count: Int, going_on: Worth?) {
+pub proof fn accepted_prefix(table: [Outcome], count: Int, going_on: Ratio?) {
   require 0 <= count <= table.size
   require every at, row in table { is_as_good(row.value, going_on) == (at < count) }
   claim accepted_weight(table, going_on) == weight_of(table[..count])
@@ -15,7 +15,7 @@ pub proof fn accepted_prefix(table: [Outcome], count: Int, going_on: Worth?) {
 }
 
 // Each accepted row gives its own value, and the rest give what going on is worth.
-pub proof fn split_by_acceptance(table: [Outcome], going_on: Worth) {
+pub proof fn split_by_acceptance(table: [Outcome], going_on: Ratio) {
   claim better_of_each(table, going_on)
     == accepted_value(table, going_on) * going_on.denominator
       + (weight_of(table) - accepted_weight(table, going_on)) * going_on.numerator
@@ -23,8 +23,8 @@ pub proof fn split_by_acceptance(table: [Outcome], going_on: Worth) {
   if table.size > 0 { split_by_acceptance(table[..table.size - 1], going_on) }
 }
 
-// Worths are in one order.
-pub proof fn worths_are_ordered(a: Worth?, b: Worth, c: Worth) {
+// Ratios are in one order.
+pub proof fn ratios_are_ordered(a: Ratio?, b: Ratio, c: Ratio) {
   require b.denominator > 0 and c.denominator > 0 and if a is some(known) { known.denominator > 0 }
   claim if is_less(a, b) { is_less(a, c) or is_less(c, b) }
 }
@@ -35,7 +35,7 @@ pub proof fn earlier_is_no_worse(
   from: Int,
   at: Int,
   fallback: Int?,
-  bar: Worth,
+  bar: Ratio,
 ) {
   require 0 <= from <= at <= options.size and bar.denominator > 0
   require not is_less(best_worth(options, at, fallback), bar)
@@ -51,7 +51,7 @@ pub proof fn nothing_free_is_better(options: [Option], from: Int, fallback: Int?
 
   spec best = best_worth(options, from, fallback)
   claim if fallback is some(value) {
-    not is_less(best, Worth { numerator: value, denominator: 1 })
+    not is_less(best, Ratio { numerator: value, denominator: 1 })
   }
 
   claim every at in from..options.size {

@@ -61,9 +61,9 @@ proof fn reaching_is_undecided(search: ExpiringSearch, wins: [Win], total: Int, 
   }
 }
 
-proof fn part_of_chance(unit: Int, out_of: Int, weight: Int, total: Int, chance: Worth) {
+proof fn part_of_chance(unit: Int, out_of: Int, weight: Int, total: Int, chance: Ratio) {
   require is_equal(unit * out_of, total, chance)
-  claim is_equal(unit * weight, total, Worth {
+  claim is_equal(unit * weight, total, Ratio {
     numerator: chance.numerator * weight,
     denominator: chance.denominator * out_of,
   })

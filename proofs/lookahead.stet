@@ -10,9 +10,8 @@ spec fn is_best_if_any(best: Int?, candidates: [Candidate], subset: Subset, end:
   }
 }
 
-spec fn is_stock(stock: Stock, candidates: [Candidate], subset: Subset) -> Bool {
-  stock.scale.value() > 0
-    and is_best_if_any(stock.best_unseen?.place, candidates, subset, candidates.size)
+spec fn is_best_unseen(unseen: Unseen?, candidates: [Candidate], subset: Subset) -> Bool {
+  is_best_if_any(unseen?.place, candidates, subset, candidates.size)
 }
 
 // Its losing weight stays within what `times_weight` takes, however many of its rows win.
@@ -52,16 +51,16 @@ proof fn outranks_the_rest(candidates: [Candidate], winner: Candidate, rival: Ca
 
 // Whatever reaches the highest average reaches them all.
 proof fn best_average_decides(
-  stock: Stock,
+  unseen: Unseen?,
   candidates: [Candidate],
   subset: Subset,
   in_hand: Int?,
 ) {
-  require is_stock(stock, candidates, subset)
+  require is_best_unseen(unseen, candidates, subset)
   claim is_sensible(:settle, candidates, subset, in_hand)
-    or (stock.best_unseen is some(best) and candidates[best.place].option.averages_above(in_hand))
+    or (unseen is some(best) and candidates[best.place].option.averages_above(in_hand))
 
-  if stock.best_unseen is some(best) and not candidates[best.place].option.averages_above(in_hand) {
+  if unseen is some(best) and not candidates[best.place].option.averages_above(in_hand) {
     prove every place, each in candidates {
       not (can_take(candidates, subset, place) and each.option.averages_above(in_hand))
     } by {

@@ -6,7 +6,7 @@ spec fn weighted(table: [Outcome], gains: [Int], count: Int) -> Int {
   range_list(0, min(count, min(table.size, gains.size))).sum(row => table[row].weight * gains[row])
 }
 
-spec fn is_at_most(gain: Int, scale: Int, worth: Worth) -> Bool {
+spec fn is_at_most(gain: Int, scale: Int, worth: Ratio) -> Bool {
   gain * worth.denominator <= worth.numerator * scale
 }
 
@@ -17,7 +17,7 @@ proof fn worth_never_falls(gain: Int, scale: Int, options: [Option], at: Int, fa
   claim is_within(gain, scale, none, best_worth(options, at, fallback))
 }
 
-proof fn within_higher(gain: Int, scale: Int, lower: Worth, higher: Worth?) {
+proof fn within_higher(gain: Int, scale: Int, lower: Ratio, higher: Ratio?) {
   require scale > 0 and lower.denominator > 0 and is_at_most(gain, scale, lower)
   require higher is some(worth)
     and worth.denominator > 0
@@ -72,7 +72,7 @@ proof fn passing_is_within(gain: Int, options: [Option], at: Int, in_hand: Int?,
 }
 
 // After an inspection, the most to be had is the better of its offer and going on.
-proof fn reply_is_bounded(gain: Int, scale: Int, offer: Int, fallback: Int?, going_on: Worth) {
+proof fn reply_is_bounded(gain: Int, scale: Int, offer: Int, fallback: Int?, going_on: Ratio) {
   require scale > 0 and going_on.denominator > 0
   require is_within(gain, scale, better_of(offer, fallback), going_on)
   require if fallback is some(value) { is_within(value, 1, none, going_on) }
@@ -85,7 +85,7 @@ proof fn replies_are_bounded(
   count: Int,
   scale: Int,
   fallback: Int?,
-  going_on: Worth?,
+  going_on: Ratio?,
 ) {
   require scale > 0 and 0 <= count <= table.size and gains.size == table.size
   require every row in table { row.weight > 0 }
@@ -145,7 +145,7 @@ proof fn inspecting_is_within(gains: [Int], options: [Option], at: Int, fallback
   )
 }
 
-proof fn inspection_is_bounded(option: Option, found: Int, scale: Int, going_on: Worth?) {
+proof fn inspection_is_bounded(option: Option, found: Int, scale: Int, going_on: Ratio?) {
   require if going_on is some(worth) {
     found * worth.denominator <= better_of_each(option.outcomes, worth) * scale
   } else {

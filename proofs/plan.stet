@@ -2,21 +2,21 @@
 
 part of expiring
 
-spec fn as_worth(fraction: Fraction?) -> Worth? {
+spec fn as_ratio(fraction: Fraction?) -> Ratio? {
   known = fraction else return none
-  Worth { numerator: known.numerator().value(), denominator: known.denominator().value() }
+  Ratio { numerator: known.numerator().value(), denominator: known.denominator().value() }
 }
 
-spec fn bar_as_worth(bar: Int?) -> Worth? {
-  if bar is some(lowest) { Worth { numerator: lowest, denominator: 1 } } else { none }
+spec fn whole_as_ratio(whole: Int?) -> Ratio? {
+  if whole is some(known) { Ratio { numerator: known, denominator: 1 } } else { none }
 }
 
 // Whether this is the Win in which an option is inspected, and chosen if its offer reaches a bar.
 spec fn is_win_from(win: Win, at: Int, option: Option, bar: Int?) -> Bool {
-  is_win_over(win, at, option, bar_as_worth(bar))
+  is_win_over(win, at, option, whole_as_ratio(bar))
 }
 
-spec fn is_win_over(win: Win, at: Int, option: Option, going_on: Worth?) -> Bool {
+spec fn is_win_over(win: Win, at: Int, option: Option, going_on: Ratio?) -> Bool {
   weight = weight_of(option.outcomes)
   win.option == at
     and not win.is_unseen
@@ -33,25 +33,25 @@ spec fn is_unseen_win(win: Win, at: Int, option: Option) -> Bool {
 }
 
 // What it's worth to try for a Win, and go on if it doesn't come true.
-spec fn worth_of_win(win: Win, going_on: Worth?) -> Worth {
+spec fn worth_of_win(win: Win, going_on: Ratio?) -> Ratio {
   worth = going_on
-    else return Worth { numerator: win.payoff.value(), denominator: win.out_of.value() }
-  Worth {
+    else return Ratio { numerator: win.payoff.value(), denominator: win.out_of.value() }
+  Ratio {
     numerator: win.payoff.value() * worth.denominator
       + (win.out_of.value() - win.weight.value()) * worth.numerator,
     denominator: win.out_of.value() * worth.denominator,
   }
 }
 
-proof fn same_rows_accepted(table: [Outcome], bar: Int?, going_on: Worth?) {
+proof fn same_rows_accepted(table: [Outcome], bar: Int?, going_on: Ratio?) {
   require is_best_bar(bar, going_on)
-  claim accepted_weight(table, bar_as_worth(bar)) == accepted_weight(table, going_on)
-  claim accepted_value(table, bar_as_worth(bar)) == accepted_value(table, going_on)
+  claim accepted_weight(table, whole_as_ratio(bar)) == accepted_weight(table, going_on)
+  claim accepted_value(table, whole_as_ratio(bar)) == accepted_value(table, going_on)
 
   if table.size > 0 { same_rows_accepted(table[..table.size - 1], bar, going_on) }
 }
 
-proof fn worth_by_best_bar(win: Win, at: Int, option: Option, bar: Int?, going_on: Worth?) {
+proof fn worth_by_best_bar(win: Win, at: Int, option: Option, bar: Int?, going_on: Ratio?) {
   require is_win_from(win, at, option, bar) and is_best_bar(bar, going_on)
   claim is_win_over(win, at, option, going_on)
   claim worth_of_win(win, going_on) == worth_of_inspecting(option, going_on)
@@ -60,14 +60,14 @@ proof fn worth_by_best_bar(win: Win, at: Int, option: Option, bar: Int?, going_o
   win_is_worth_inspecting(win, at, option, going_on)
 }
 
-proof fn win_is_worth_inspecting(win: Win, at: Int, option: Option, going_on: Worth?) {
+proof fn win_is_worth_inspecting(win: Win, at: Int, option: Option, going_on: Ratio?) {
   require is_win_over(win, at, option, going_on)
   claim worth_of_win(win, going_on) == worth_of_inspecting(option, going_on)
 
   if going_on is some(worth) { split_by_acceptance(option.outcomes, worth) }
 }
 
-proof fn surplus_decides(win: Win, going_on: Worth) {
+proof fn surplus_decides(win: Win, going_on: Ratio) {
   require going_on.denominator > 0
   claim is_less(going_on, worth_of_win(win, going_on))
     == (going_on.denominator * win.payoff.value() > going_on.numerator * win.weight.value())
@@ -87,11 +87,13 @@ proof fn passing_keeps_worth(search: ExpiringSearch, from: Int, end: Int) {
 proof fn accepted_beats_averages(options: [Option], from: Int, fallback: Int?, offer: Int) {
   require 0 <= from <= options.size and is_as_good(offer, best_worth(options, from, fallback))
   claim every at in from..options.size {
-    if options[at].can_take_unseen { not is_less(bar_as_worth(offer), worth_unseen(options[at])) }
+    if options[at].can_take_unseen {
+      not is_less(whole_as_ratio(offer), worth_unseen(options[at]))
+    }
   } by {
     nothing_free_is_better(options, from, fallback)
     if best_worth(options, from, fallback) is some(going_on) {
-      worths_are_ordered(bar_as_worth(offer), worth_unseen(options[at]), going_on)
+      ratios_are_ordered(whole_as_ratio(offer), worth_unseen(options[at]), going_on)
     }
   }
 }

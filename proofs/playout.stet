@@ -15,9 +15,7 @@ spec fn Playout.fits(self, candidates: [Candidate]) -> Bool {
     and (every place, each in @pending {
       each.weight.value() <= candidates[place].option.total_weight.value()
     })
-    and every at, share in @unseen_shares {
-      share.value() == 0 or is_marked_candidate(at, candidates)
-    }
+    and every at, share in @unseen_shares { share.value() == 0 or is_marked_among(at, candidates) }
 }
 
 // Whether every row would take the lead, as it does when there's nothing in hand.
@@ -29,6 +27,6 @@ spec fn Playout.always_leads(self, candidates: [Candidate]) -> Bool {
 
 spec fn differ_only_in(candidates: [Candidate], shares: [Integer], earlier: [Integer]) -> Bool {
   shares.size == earlier.size and every at, share in shares {
-    share.value() == earlier[at].value() or is_candidate(at, candidates)
+    share.value() == earlier[at].value() or is_among(at, candidates)
   }
 }
