@@ -285,18 +285,18 @@ fn best_choices(
   is_reached = candidates.map(each => in_hand is some(value) and each.average.is_at_most(value))
 
   var choices = List<Choice>()
-  for subset, scale in scales {
+  for subset, to_take in best_unseen {
     invariant choices.size == subset
     invariant every done, choice in choices { is_sensible(choice.move, candidates, done, in_hand) }
     invariant every done, choice in choices {
       if candidates.size > 0 and is_member(done, 0) { choice.worth is not none }
     }
 
-    proof best_average_decides(best_unseen[subset], candidates, subset, in_hand)
-    var best = if best_unseen[subset] is some(unseen) and not is_reached[unseen.place] {
+    proof best_average_decides(to_take, candidates, subset, in_hand)
+    var best = if to_take is some(unseen) and not is_reached[unseen.place] {
       Choice { move: :take_unseen(unseen.place), worth: unseen.worth }
     } else {
-      Choice { move: :settle, worth: in_hand.map(value => scale.mul_int(value)) }
+      Choice { move: :settle, worth: in_hand.map(value => scales[subset].mul_int(value)) }
     }
 
     for place, prospect in prospects {
