@@ -113,8 +113,10 @@ pub proof fn same_odds_same_rows(a: Option, a_table: [Outcome], b: Option, b_tab
   require have_same_odds(a_table, b_table)
   claim a.outcomes == b.outcomes and a.total_weight.value() == b.total_weight.value()
 
-  // The odds pass from one option's rows, through both tables, to the other's.
+  // The odds pass from one option's rows, through its table, to the other table.
   same_odds_pass_on(a.outcomes, a_table, b_table)
+
+  // From there they pass to the other option's rows.
   same_odds_pass_on(a.outcomes, b_table, b.outcomes)
   one_simplest_form(a.outcomes, b.outcomes)
 }

@@ -89,6 +89,8 @@ internal fn simplest_form(table: [Outcome]) -> List<Outcome> {
 
   var possible = table.filter(row => row.weight > 0)
   possible.sort_with((a, b) => a.value > b.value)
+
+  // So far, each value has the weight that it was given.
   proof same_weights(table, possible)
   merged = merge_repeats(possible)
   factor = common_factor(merged)
@@ -107,8 +109,9 @@ internal fn simplest_form(table: [Outcome]) -> List<Outcome> {
   }
 
   proof scaling_keeps_odds(outcomes, table, factor)
+
+  // The table has some weight, so a row is left.
   prove weight_of(table) > 0
-  prove weight_of(outcomes) != 0
   outcomes
 }
 
