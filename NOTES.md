@@ -29,7 +29,9 @@ None.
 - Of equally good actions, an expiring search prefers the open offer, then passing an option over or
   walking away, then taking it unseen, then inspecting it.
 - A row whose weight is 0 is ignored. A negative cost or weight is refused, and so is a table with no
-  weight at all.
+  weight at all. A refusal counts the rows as I gave them.
+- If a value's weight in lowest terms is more than the largest Int, `option.outcomes` has several rows
+  in a run for it, and all but the last of them have that largest weight.
 - A search with no options walks away, and is refused if it has no fallback.
 - No advice closes a search, so more inspections can be recorded after the advice to stop. An option
   that was passed over, or that I was told to take unseen, hasn't been inspected.
