@@ -21,7 +21,7 @@ internal fn tally_capped_values(
   held: Offer?,
   fallback: Int?,
 ) -> Forecast {
-  proved require found.size == options.size
+  proved require found.size == options.size and every at in to_inspect { at < options.size }
   proved require held is not none or fallback is not none or to_inspect.size > 0
   claim every at in 0..options.size {
     result.share_of(at) == 0 or to_inspect.has(at) or held?.option == at

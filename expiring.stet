@@ -181,7 +181,7 @@ fn decide(option: Option, win: Win, going_on: Fraction?) -> Decision {
   surplus = surplus_over(going_on, win)
   proof if as_ratio(going_on) is some(exact) { surplus_decides(win, exact) }
   if going_on is none or surplus.sign() > 0 {
-    inspecting = with_surplus(going_on, surplus, win.out_of)
+    inspecting = with_surplus(going_on, surplus, win)
     prove as_ratio(inspecting) == worth_of_win(win, as_ratio(going_on))
     if beats(inspecting, unseen) { return :inspect(inspecting) }
   }
@@ -204,9 +204,9 @@ fn surplus_over(going_on: Fraction?, win: Win) -> Integer {
 }
 
 // Adds that surplus to going on, which gives what it's worth to try for the Win.
-fn with_surplus(going_on: Fraction?, take surplus: Integer, out_of: Integer) -> Fraction {
-  worth = going_on else return Fraction.of(surplus, out_of)
-  Fraction.of(worth.numerator().mul(out_of).add(surplus), worth.denominator().mul(out_of))
+fn with_surplus(going_on: Fraction?, take surplus: Integer, win: Win) -> Fraction {
+  worth = going_on else return Fraction.of(surplus, win.out_of)
+  Fraction.of(worth.numerator().mul(win.out_of).add(surplus), worth.denominator().mul(win.out_of))
 }
 
 fn win_from(at: Size, option: Option, lowest_acceptable: Int?) -> Win {
