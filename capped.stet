@@ -29,6 +29,9 @@ internal fn tally_capped_values(
 
   claim every at in 0..options.size { result.unseen_share_of(at) == 0 }
 
+  // This is only for speed, once a search has stopped.
+  if to_inspect.is_empty() { return tally(options, found, [], held, fallback) }
+
   var contenders = List<Contender>()
   for done, at in to_inspect {
     invariant every each in contenders {
